@@ -1,0 +1,114 @@
+// Reduces a coin's magnetic trace to four integers as it rolls, without storing the trace.
+//
+// A coin passes two coils, which are closer together than the smallest coin is wide. The front one
+// runs at a low frequency and senses the coin's core. The rear one runs at a high frequency and
+// senses its surface.
+
+// How far each coil's level is from its resting level, at one tick.
+pub data Sample { front: u16, rear: u16 }
+
+// The level at which a coil counts as covered. It's uncovered again below half of that, so noise
+// should stay under a quarter of it.
+pub type Threshold = u16 where it >= 2
+
+// None of these depends on the coin's speed.
+pub data Features {
+  core: Int,     // The front coil's highest level.
+  surface: Int,  // The rear coil's highest level.
+  width: Int,    // The coin's width, in thousandths of the gap between the coils.
+  fill: Int,     // The front coil's mean level, in thousandths of its highest. A hole lowers it.
+}
+
+pub data Coin {
+  features: Features,
+  gap_ticks: u32,   // How long its leading edge took from the front coil to the rear one.
+  rear_ticks: u32,  // How long ago its leading edge reached the rear coil.
+}
+
+// A trace is unreadable unless something rolled over the front coil and then the rear one, once.
+pub type Trace = coin(Coin) | unreadable
+
+type Stage = waiting | covered | passed | covered_again | passed_again
+
+// What one coil has seen of the current trace. Times count from the trace's first tick.
+type Pulse { stage: Stage = :waiting, start: u32 = 0, end: u32 = 0, peak: u16 = 0, area: Int = 0 }
+
+pub type Scanner {
+  threshold: Threshold,
+  age: u32 = 0,
+  front: Pulse = Pulse {},
+  rear: Pulse = Pulse {},
+}
+
+pub fn Scanner.new(threshold: Threshold) -> Scanner { Scanner { threshold } }
+
+// Whether something is over the coils.
+pub fn Scanner.is_busy(self) -> Bool { @age > 0 }
+
+// Takes one tick's sample, and returns a trace on the tick that both coils are uncovered again.
+pub fn Scanner.feed(edit self, sample: Sample) -> Trace? {
+  claim never allocates
+
+  if @age == 0 and max(sample.front, sample.rear) < @threshold { return none }
+
+  // Whatever has lain on the coils for this long isn't rolling.
+  is_stuck = @age == u32.max_value()
+  @front.feed(sample.front, @age, @threshold)
+  @rear.feed(sample.rear, @age, @threshold)
+  if @front.is_covered() or @rear.is_covered() {
+    if not is_stuck { @age += 1 }
+    return none
+  }
+
+  trace: Trace = if is_stuck { :unreadable } else { measure(@front, @rear) }
+  self = Scanner.new(@threshold)
+  trace
+}
+
+fn Pulse.is_covered(self) -> Bool { @stage is :covered | :covered_again }
+
+fn Pulse.feed(edit self, level: u16, now: u32, threshold: Threshold) {
+  match @stage {
+    :waiting => if level >= threshold {
+      self = Pulse { stage: :covered, start: now, peak: level, area: level }
+    }
+    :covered => if level >= threshold / 2 {
+      @peak = max(@peak, level)
+      @area += level
+    } else {
+      @stage = :passed
+      @end = now
+    }
+    :passed | :passed_again => if level >= threshold { @stage = :covered_again }
+    :covered_again => if level < threshold / 2 { @stage = :passed_again }
+  }
+}
+
+fn measure(front: Pulse, rear: Pulse) -> Trace {
+  if front.stage != :passed or rear.stage != :passed { return :unreadable }
+  if not (front.start < rear.start < front.end < rear.end) { return :unreadable }
+
+  front_ticks = front.end - front.start
+  rear_ticks = rear.end - rear.start
+  gap_ticks = rear.start - front.start
+  trailing_gap_ticks = rear.end - front.end
+
+  // Using both coils and both edges cancels most of the coin's acceleration.
+  width = 1000 * (Int(front_ticks) + rear_ticks) / (Int(gap_ticks) + trailing_gap_ticks)
+  fill = front.area / front_ticks * 1000 / front.peak
+  features = Features { core: front.peak, surface: rear.peak, width, fill }
+  :coin(Coin { features, gap_ticks, rear_ticks })
+}
+
+// Returns the features of a recorded drop, or none unless it shows exactly one readable coin.
+pub fn features_of(drop: [Sample], threshold: Threshold) -> Features? {
+  var scanner = Scanner.new(threshold), found: Features? = none
+  for sample in drop {
+    trace = scanner.feed(sample) else continue
+    :coin(coin) = trace else return none
+    if found is not none { return none }
+    found = coin.features
+  }
+
+  if scanner.is_busy() { none } else { found }
+}

@@ -1,0 +1,84 @@
+const threshold: Threshold = 64
+
+fn samples(levels: [(u16, u16)]) -> List<Sample> {
+  levels.map(((front, rear)) => Sample { front, rear })
+}
+
+fn traces(drop: [Sample]) -> List<Trace> {
+  var scanner = Scanner.new(threshold), found = List<Trace>()
+  for sample in drop {
+    if scanner.feed(sample) is some(trace) { found.push(trace) }
+  }
+
+  found
+}
+
+const one_coin: List<Sample> = samples([(0, 0), (800, 0), (400, 500), (600, 300), (0, 500), (0, 0)])
+
+const its_features = Features { core: 800, surface: 500, width: 3000, fill: 750 }
+
+test "a coin is measured as it leaves the rear coil" {
+  expect traces(one_coin) == [:coin(Coin { features: its_features, gap_ticks: 1, rear_ticks: 3 })]
+  expect traces(one_coin[..one_coin.size - 1]) == []
+}
+
+test "a slower coin has the same features" {
+  slowdown = each(2, 7, 1000)
+  slow = one_coin.flat_map(sample => List.filled(slowdown, sample))
+  expect features_of(slow, threshold) == its_features
+}
+
+test "noise neither starts a trace nor splits one" {
+  expect traces(samples([(63, 63), (0, 0)])) == []
+  wavering = samples([(64, 0), (32, 0), (900, 64), (900, 32), (31, 900), (63, 900), (0, 31)])
+  expect traces(wavering) is [:coin(_)]
+}
+
+test "a coin that goes backward, turns back or has another behind it is unreadable" {
+  expect traces(one_coin.reversed()) == [:unreadable]
+  expect traces(samples([(900, 0), (0, 0)])) == [:unreadable]
+  expect traces(samples([(900, 0), (900, 900), (900, 0), (0, 0)])) == [:unreadable]
+  expect traces(samples([(900, 0), (900, 900), (0, 900), (900, 900), (0, 900), (0, 0)]))
+    == [:unreadable]
+}
+
+test "a coin that lies on the coils for days is unreadable, and the next one is read" {
+  var scanner = Scanner.new(threshold)
+  for sample in one_coin[..4] { _ = scanner.feed(sample) }
+  scanner.age = u32.max_value() - 1
+  for _ in 0..5 { expect scanner.feed(Sample { front: 0, rear: 500 }) is none }
+  expect scanner.feed(Sample { front: 0, rear: 0 }) == :unreadable
+  expect scanner == Scanner.new(threshold)
+}
+
+test "a recorded drop has to hold one whole coin" {
+  expect features_of([], threshold) is none
+  expect features_of(one_coin + one_coin, threshold) is none
+  expect features_of(one_coin + one_coin[..3], threshold) is none
+  expect features_of(one_coin.reversed() + one_coin, threshold) is none
+}
+
+type Level = u16 where it >= 64
+type Levels = List<Level> where it.size > 0
+
+// The plain version has the whole trace to look at.
+test "features match a plain calculation" (lead: Levels, both: Levels, tail: Levels) {
+  drop = lead.map(level => Sample { front: level, rear: 0 })
+    + both.map(level => Sample { front: level, rear: level })
+    + tail.map(level => Sample { front: 0, rear: level })
+    + [Sample { front: 0, rear: 0 }]
+
+  front = (lead + both).map(level => Int(level))
+  rear = (both + tail).map(level => Int(level))
+  core = front.max() else panic("it has a sample")
+  expect features_of(drop, threshold) == Features {
+    core,
+    surface: rear.max() else panic("it has a sample"),
+    width: 1000 * (front.size + rear.size) / (lead.size + tail.size),
+    fill: front.sum() / front.size * 1000 / core,
+  }
+}
+
+test "whatever came before, a coin after a quiet tick is read" (before: List<Sample>) {
+  expect traces(before + one_coin).last() == traces(one_coin).last()
+}
