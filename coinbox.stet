@@ -2,7 +2,17 @@
 
 pub module
 
+import ./currency
 import ./trace
 
 pub type Sample = trace.Sample
+pub type Threshold = trace.Threshold
 pub type Features = trace.Features
+
+pub type Currency = currency.Currency
+pub type Denomination = currency.Denomination
+pub type Value = currency.Value
+pub type Window = currency.Window
+pub type Teaching = currency.Teaching
+pub type LearnError = currency.LearnError
+pub type Match = currency.Match

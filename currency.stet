@@ -1,0 +1,131 @@
+// Learns what each denomination's coins look like, and recognizes them.
+
+import ./trace { Features, Sample, Threshold }
+
+// What one coin is worth, in the currency's smallest unit. It also names the denomination.
+pub type Value = u16 where it > 0
+
+// The range that one feature may have, including both ends.
+pub data Window { low: Int, high: Int }
+
+pub data Denomination { value: Value, core: Window, surface: Window, width: Window, fill: Window }
+
+pub type Currency { pub readonly denominations: List<Denomination> = [] }
+
+pub type Match = unknown | ambiguous | one(Value)
+
+pub data Teaching {
+  // Fewer drops than this say too little about how the coins vary.
+  min_drops: Int = 8,
+
+  // How far a feature may vary among the drops, in percent of its highest reading. More than this
+  // suggests that a wrong coin was among them, which would widen the window to let slugs in.
+  max_spread_percent: u8 = 15,
+}
+
+// An unreadable drop comes with its position in the list.
+pub type LearnError = already_known | too_few_drops | unreadable_drop(Size) | drops_disagree
+
+LearnError is Shown {
+  fn text(self) -> Text {
+    match self {
+      :already_known => "the currency already has a coin of that value"
+      :too_few_drops => "there are fewer drops than min_drops"
+      :unreadable_drop(at) => "the drop at position {at} doesn't show exactly one coin"
+      :drops_disagree => "the drops differ by more than max_spread_percent"
+    }
+  }
+}
+
+pub fn Currency.new() -> Currency { Currency {} }
+
+pub fn Currency.has(self, value: Value) -> Bool { @denominations.any(each => each.value == value) }
+
+// Adds a denomination that was learned earlier.
+pub fn Currency.add(edit self, denomination: Denomination) fails LearnError {
+  if @has(denomination.value) { fail :already_known }
+  @denominations.push(denomination)
+}
+
+// Learns a denomination from recorded drops of its coins. A failure leaves the currency as it was.
+pub fn Currency.learn(
+  edit self,
+  value: Value,
+  drops: [List<Sample>],
+  threshold: Threshold,
+  teaching: Teaching = Teaching {},
+) fails LearnError {
+  if drops.size < teaching.min_drops { fail :too_few_drops }
+
+  var seen = List<Features>()
+  for at, drop in drops {
+    seen.push(trace.features_of(drop, threshold) else fail :unreadable_drop(at))
+  }
+
+  @add(Denomination {
+    value,
+    core: window_around(seen.map(coin => coin.core), teaching),
+    surface: window_around(seen.map(coin => coin.surface), teaching),
+    width: window_around(seen.map(coin => coin.width), teaching),
+    fill: window_around(seen.map(coin => coin.fill), teaching),
+  })
+}
+
+fn window_around(readings: [Int], teaching: Teaching) -> Window fails LearnError {
+  low = readings.min() else fail :too_few_drops
+  high = readings.max() else fail :too_few_drops
+  spread = high - low
+  if spread * 100 > high * teaching.max_spread_percent { fail :drops_disagree }
+
+  // Coins in use vary more than a handful of samples do, even if those happen to be all alike.
+  margin = spread / 2 + high / 100 + 1
+  Window { low: low - margin, high: high + margin }
+}
+
+pub fn Currency.recognize(self, coin: Features) -> Match {
+  claim (result is :unknown) == (@match_count(coin) == 0)
+  claim (result is :ambiguous) == (@match_count(coin) > 1)
+  claim if result is :one(value) { @matches_only(coin, value) }
+  claim never allocates
+
+  var found: Match = :unknown
+  for at, denomination in @denominations {
+    invariant @denominations[..at].count(each => matches(coin, each)) == Int(found is not :unknown)
+    invariant found is not :ambiguous
+    invariant if found is :one(value) {
+      any each in @denominations[..at] { each.value == value and matches(coin, each) }
+    }
+
+    if not denomination.admits(coin) { continue }
+    if found is not :unknown { return :ambiguous }
+    found = :one(denomination.value)
+  }
+
+  found
+}
+
+fn Denomination.admits(self, coin: Features) -> Bool {
+  @core.has(coin.core)
+    and @surface.has(coin.surface)
+    and @width.has(coin.width)
+    and @fill.has(coin.fill)
+}
+
+fn Window.has(self, reading: Int) -> Bool { @low <= reading <= @high }
+
+// The coin matches exactly one denomination, and that one has this value.
+pub spec fn Currency.matches_only(self, coin: Features, value: Int) -> Bool {
+  @match_count(coin) == 1
+    and any each in @denominations { each.value == value and matches(coin, each) }
+}
+
+pub spec fn Currency.match_count(self, coin: Features) -> Int {
+  @denominations.count(each => matches(coin, each))
+}
+
+spec fn matches(coin: Features, denomination: Denomination) -> Bool {
+  denomination.core.low <= coin.core <= denomination.core.high
+    and denomination.surface.low <= coin.surface <= denomination.surface.high
+    and denomination.width.low <= coin.width <= denomination.width.high
+    and denomination.fill.low <= coin.fill <= denomination.fill.high
+}

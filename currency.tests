@@ -1,0 +1,59 @@
+const threshold: Threshold = 64
+
+// A drop whose features are `coin(core)`.
+fn drop(core: u16) -> List<Sample> {
+  levels: [(u16, u16); 4] = [(core, 0), (core, 500), (0, 500), (0, 0)]
+  levels.map(((front, rear)) => Sample { front, rear })
+}
+
+fn coin(core: Int) -> Features { Features { core, surface: 500, width: 2000, fill: 1000 } }
+
+// Eight drops, whose cores go up from `lowest` by `step`.
+fn drops(lowest: Int, step: Int = 10) -> List<List<Sample>> {
+  List.filled_by(8, i => drop(u16(lowest + i * step)))
+}
+
+fn learned(coins: [(Value, Int)]) -> Currency {
+  var currency = Currency.new()
+  for (value, lowest) in coins { currency.learn(value, drops(lowest), threshold) }
+  currency
+}
+
+test "a window covers the samples, and a margin on each side" {
+  // The samples run from 1000 to 1070, so the margin is 35 + 10 + 1.
+  currency = learned([(5, 1000)])
+  expect currency.recognize(coin(each(954, 1000, 1070, 1116))) == :one(5)
+  expect currency.recognize(coin(each(953, 1117))) == :unknown
+}
+
+test "a coin has to match in every feature" {
+  currency = learned([(5, 1000)])
+  expect currency.recognize(Features { ..coin(1000), surface: 507 }) == :unknown
+  expect currency.recognize(Features { ..coin(1000), width: 1978 }) == :unknown
+  expect currency.recognize(Features { ..coin(1000), fill: 988 }) == :unknown
+}
+
+test "a coin that matches two denominations is neither" {
+  currency = learned([(5, 1000), (50, 3000), (20, 1100)])
+  expect currency.recognize(coin(1000)) == :one(5)
+  expect currency.recognize(coin(1085)) == :ambiguous
+  expect currency.recognize(coin(1170)) == :one(20)
+}
+
+test "bad samples teach nothing" {
+  var currency = learned([(5, 1000)])
+  expect currency.learn(5, drops(2000), threshold) fails :already_known
+  expect currency.learn(2, drops(2000)[..7], threshold) fails :too_few_drops
+  expect currency.learn(2, [], threshold, Teaching { min_drops: 0 }) fails :too_few_drops
+  expect currency.learn(2, drops(2000) + [drop(63)], threshold) fails :unreadable_drop(8)
+  expect currency.learn(2, drops(2000) + [drop(2500)], threshold) fails :drops_disagree
+  expect currency == learned([(5, 1000)])
+}
+
+test "a currency can be rebuilt from its denominations" {
+  original = learned([(5, 1000), (20, 2000)])
+  var rebuilt = Currency.new()
+  expect rebuilt.recognize(coin(1000)) == :unknown
+  for denomination in original.denominations { rebuilt.add(denomination) }
+  expect rebuilt == original
+}
