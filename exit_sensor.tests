@@ -1,0 +1,35 @@
+fn passages(readings: [Beams]) -> List<Passage> {
+  var sensor = ExitSensor.new(), found = List<Passage>()
+  for beams in readings {
+    if sensor.feed(beams) is some(passage) { found.push(passage) }
+  }
+
+  found
+}
+
+test "a passage counts once the beams are clear" {
+  expect passages([:outer, :both, :inner]) == []
+  expect passages([:outer, :both, :inner, :neither, :neither]) == [:inward]
+  expect passages([:inner, :both, :outer, :neither, :neither]) == [:outward]
+}
+
+test "a coin that rocks on its way in passes once" {
+  expect passages([:outer, :neither, :outer, :both, :outer, :both, :inner, :both, :inner, :neither])
+    == [:inward]
+}
+
+test "a coin that turns back hasn't passed" {
+  expect passages([:outer, :both, :inner, :both, :outer, :neither]) == []
+  expect passages([:inner, :both, :outer, :both, :inner, :neither]) == []
+}
+
+test "flashes that no coin could make aren't a passage inward" {
+  expect passages([:outer, :inner, :neither]) == []
+  expect passages([:both, :inner, :neither]) == []
+  expect passages([:outer, :both, :neither]) == []
+  expect passages([:outer, :inner, :neither, :outer, :both, :inner, :neither]) == [:inward]
+}
+
+test "a tug that's too sharp to follow is still a passage outward" {
+  expect passages([:inner, :outer, :neither]) == [:outward]
+}
