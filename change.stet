@@ -1,0 +1,180 @@
+// Works out which coins to pay from the change tubes.
+//
+// Taking the largest coin that fits isn't enough: with coins of 5 and 2, it can't pay 6. So the
+// planner first finds every amount that the tubes can make, 64 amounts at a time, in a table that's
+// allocated once.
+
+import ./currency { Value }
+
+// A number of the currency's smallest unit.
+pub type Amount = Int where it >= 0
+
+pub data Tube { value: Value, capacity: u8, count: u8 = 0, is_jammed: Bool = false }
+  where count <= capacity
+
+// How many coins one tube is to pay.
+pub data Share { value: Value, count: u8 }
+
+pub type Planner {
+  // The latest plan, with a share for each tube.
+  pub readonly shares: List<Share>,
+
+  // The tubes' positions, from the largest coin to the smallest.
+  order: List<Size>,
+
+  // The table counts in this unit, which divides every coin's value.
+  unit: Value,
+
+  // Row r has a bit set for each amount that the tubes in order[r..] can make.
+  rows: List<List<u64>>,
+}
+  claim every i in 0..@order.size {
+    every j in 0..i { @order[i] != @order[j] }
+  }
+
+// The planner is only for tubes of these values and capacities.
+pub fn Planner.new(tubes: [Tube]) -> Planner {
+  claim result.is_for(tubes)
+
+  var divisor = 0, most = 0
+  for tube in tubes {
+    divisor = divisor.gcd(tube.value)
+    most += Int(tube.value) * tube.capacity
+  }
+
+  unit = if tubes.is_empty() { 1 } else { Value(divisor) }
+  var order = List.filled_by(tubes.size, at => Size(at))
+  order.sort_by(at => -Int(tubes[at].value))
+
+  Planner {
+    shares: tubes.map(tube => Share { value: tube.value, count: 0 }),
+    order,
+    unit,
+    rows: List.filled(tubes.size + 1, List.filled(most / unit / 64 + 1, u64(0))),
+  }
+}
+
+// Plans to pay as much of the amount as the tubes can, and returns how much that is. Of the ways to
+// pay it, the plan is the one with the most of the largest coin, then of the next, and so on.
+pub fn Planner.plan(edit self, tubes: [Tube], amount: Amount) -> Amount {
+  proved require @is_for(tubes)
+  claim @is_for(tubes)
+  claim result <= amount and result == worth(@shares) and can_give(tubes, @shares)
+  claim never allocates
+
+  best = @fill_rows(tubes, amount / @unit) * @unit
+  for edit share in @shares { share.count = 0 }
+
+  var left = best
+  for row, at in @order {
+    invariant @is_for(tubes) and can_give(tubes, @shares)
+    invariant 0 <= left and worth(@shares) + left == best
+    invariant every later in row..@order.size {
+      @order[later] >= @shares.size or @shares[@order[later]].count == 0
+    }
+
+    value = tubes[at].value
+    var count = min(tubes[at].usable(), left / value)
+    while count > 0 and not has_bit(@rows[row + 1], (left - count * value) / @unit) { count -= 1 }
+    @shares[at].count = u8(count)
+    left -= count * value
+  }
+
+  best - left
+}
+
+// Returns the tube with the largest coin in the latest plan, or none if that pays nothing.
+pub fn Planner.first_tube(self) -> Size? {
+  claim if result is some(at) { at < @shares.size and @shares[at].count > 0 }
+
+  for at in @order {
+    if @shares[at].count > 0 { return at }
+  }
+
+  none
+}
+
+fn Tube.usable(self) -> Int {
+  if @is_jammed { 0 } else { @count }
+}
+
+// Fills the table as far as `wanted` units, and returns the most units up to that which can be
+// made.
+fn Planner.fill_rows(edit self, tubes: [Tube], wanted: Int) -> Int {
+  claim result <= wanted
+
+  limit = min(wanted, @rows[0].size * 64 - 1)
+  words = limit / 64 + 1
+  @rows[@order.size][0] = 1
+
+  for row in reverse 0..@order.size {
+    tube = tubes[@order[row]]
+    step = Int(tube.value / @unit)
+    fill_row(
+      edit @rows[row][..words],
+      @rows[row + 1][..words],
+      step,
+      min(tube.usable(), limit / step),
+    )
+  }
+
+  highest_bit(@rows[0], limit)
+}
+
+// Sets each amount that's in `without`, plus from 0 to `count` coins of `step` units.
+fn fill_row(edit row: [u64], without: [u64], step: Int, count: Int) {
+  row.copy_from(without)
+
+  // Any number of coins is a sum of some of the batches 1, 2, 4 and so on, and what's left over.
+  var left = count, batch = 1
+  while left > 0 {
+    batch = min(batch, left)
+    or_shifted(edit row, batch * step)
+    left -= batch
+    batch *= 2
+  }
+}
+
+// This is `row |= row << distance`. It goes downward, so that it only reads words it hasn't
+// changed.
+fn or_shifted(edit row: [u64], distance: Int) {
+  words = distance / 64
+  bits = distance % 64
+  for at in reverse words + 1..row.size {
+    // The carry is shifted in two steps, since a shift by 64 isn't allowed.
+    row[at] |= (row[at - words] <<% bits) | ((row[at - words - 1] >> 1) >> (63 - bits))
+  }
+
+  row[words] |= row[0] <<% bits
+}
+
+fn has_bit(row: [u64], at: Int) -> Bool { ((row[at / 64] >> (at % 64)) & 1) == 1 }
+
+// Returns the position of the highest bit up to `limit` that's set. Bit 0 always is.
+fn highest_bit(row: [u64], limit: Int) -> Int {
+  claim result <= limit
+
+  var at = limit / 64
+  var word = row[at] & (u64.max_value() >> (63 - limit % 64))
+  while word == 0 {
+    at -= 1
+    word = row[at]
+  }
+
+  at * 64 + word.bit_width() - 1
+}
+
+pub spec fn Planner.is_for(self, tubes: [Tube]) -> Bool {
+  @shares.size == tubes.size and every at, share in @shares { share.value == tubes[at].value }
+}
+
+pub spec fn worth(shares: [Share]) -> Int { shares.sum(share => share.value * share.count) }
+
+// Each tube holds the coins that are its share, and no jammed tube has any to pay.
+pub spec fn can_give(tubes: [Tube], shares: [Share]) -> Bool {
+  shares.size == tubes.size and every at, share in shares {
+    share.value == tubes[at].value
+      and share.count <= tubes[at].count
+      and (share.count == 0 or not tubes[at].is_jammed)
+  }
+}
