@@ -1,0 +1,83 @@
+// Keeps the accounts. They change only by posting an event, and every event is reported.
+
+import ./change { Amount }
+import ./currency { Value }
+
+// Each case has the amount of money that it's about.
+pub type Event =
+  | credited(Value)  // A coin was taken, and added to the credit.
+  | sold(Amount)     // A price was taken from the credit.
+  | paid(Value)      // A coin of change or of a refund reached the visitor.
+  | owed(Amount)     // The tubes couldn't pay this much of the credit, so it's now a debt.
+  | repaid(Amount)   // An attendant paid this much of the debts by hand.
+
+// The program that runs the box provides this. It's called within a tick, so it has to be quick.
+pub port Journal {
+  record(event: Event)
+}
+
+// A refund and a repaid debt both count as change.
+pub type Books {
+  pub readonly accepted: Amount = 0,
+  pub readonly sales: Amount = 0,
+  pub readonly change: Amount = 0,
+  pub readonly credit: Amount = 0,
+  pub readonly debts: Amount = 0,
+}
+  claim @accepted == @sales + @change + @credit + @debts
+
+internal fn Books.new() -> Books { Books {} }
+
+internal fn Books.post(edit self, event: Event) {
+  proved require sold_by(event) + paid_by(event) + owed_by(event) <= @credit
+  proved require @debts + owed_by(event) >= 0
+  claim Journal.record.calls.size == 1 and Journal.record(event) called
+  claim @accepted == old @accepted + accepted_by(event)
+  claim @sales == old @sales + sold_by(event)
+  claim @change == old @change + paid_by(event)
+  claim @debts == old @debts + owed_by(event)
+
+  match event {
+    :credited(value) => {
+      @accepted += value
+      @credit += value
+    }
+    :sold(price) => transfer(edit @credit, edit @sales, price)
+    :paid(value) => transfer(edit @credit, edit @change, value)
+    :owed(amount) => transfer(edit @credit, edit @debts, amount)
+    :repaid(amount) => transfer(edit @debts, edit @change, amount)
+  }
+
+  Journal.record(event)
+}
+
+fn transfer(edit from: Amount, edit to: Amount, amount: Amount) {
+  from -= amount
+  to += amount
+}
+
+// What an event adds to each account. The credit takes up the difference.
+
+pub spec fn accepted_by(event: Event) -> Int {
+  if event is :credited(value) { value } else { 0 }
+}
+
+pub spec fn sold_by(event: Event) -> Int {
+  if event is :sold(price) { price } else { 0 }
+}
+
+pub spec fn paid_by(event: Event) -> Int {
+  match event {
+    :paid(value) => value
+    :repaid(amount) => amount
+    else => 0
+  }
+}
+
+pub spec fn owed_by(event: Event) -> Int {
+  match event {
+    :owed(amount) => amount
+    :repaid(amount) => -amount
+    else => 0
+  }
+}
