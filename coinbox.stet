@@ -2,7 +2,11 @@
 
 pub module
 
+part mechanism
+
+import ./change
 import ./currency
+import ./exit_sensor
 import ./trace
 
 pub type Sample = trace.Sample
@@ -16,3 +20,8 @@ pub type Window = currency.Window
 pub type Teaching = currency.Teaching
 pub type LearnError = currency.LearnError
 pub type Match = currency.Match
+
+pub type Amount = change.Amount
+pub type Tube = change.Tube
+
+pub type Beams = exit_sensor.Beams

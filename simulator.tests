@@ -1,0 +1,39 @@
+import ./currency { Match }
+import ./trace
+
+fn run(edit machine: Machine, ticks: Int) -> List<Reading> {
+  List.filled_by(ticks, _ => machine.step())
+}
+
+test "a coin that meets a shut gate comes back" {
+  var machine = Machine.new([])
+  machine.insert(:quill)
+  expect run(edit machine, 5000).all(reading => reading.beams == :neither)
+  expect machine.cup == [:quill] and machine.cashbox == []
+}
+
+test "a coin that meets an open gate passes the beams, and goes where the sorter leads" {
+  var machine = Machine.new([Tube { value: 20, capacity: 9 }])
+  with Mechanism = edit machine {
+    Mechanism.set_gate(true)
+    Mechanism.set_sorter(:tube(0))
+  }
+
+  machine.insert(:quill)
+  var beams = run(edit machine, 5000).map(reading => reading.beams)
+  beams.dedup()
+  expect beams == [:neither, :outer, :both, :inner, :neither]
+  expect machine.coins_in(0) == 1 and machine.cup == []
+}
+
+test "the learned currency knows fresh coins at any usual speed, and no fakes" {
+  learned = learn_currency()
+  for piece in Piece.all {
+    expected: Match = if Value.of(piece.worth) is some(value) { :one(value) } else { :unknown }
+    for i in 0..100 {
+      drop = record_drop(piece, F64(i) * 0.015, seed: 10_000 + i)
+      features = trace.features_of(drop, settings.threshold) else panic("it's one coin")
+      expect learned.recognize(features) == expected
+    }
+  }
+}
