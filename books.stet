@@ -1,20 +1,6 @@
 // Keeps the accounts. They change only by posting an event, and every event is reported.
 
-import ./change { Amount }
-import ./currency { Value }
-
-// Each case has the amount of money that it's about.
-pub type Event =
-  | credited(Value)  // A coin was taken, and added to the credit.
-  | sold(Amount)     // A price was taken from the credit.
-  | paid(Value)      // A coin of change or of a refund reached the visitor.
-  | owed(Amount)     // The tubes couldn't pay this much of the credit, so it's now a debt.
-  | repaid(Amount)   // An attendant paid this much of the debts by hand.
-
-// The program that runs the box provides this. It's called within a tick, so it has to be quick.
-pub port Journal {
-  record(event: Event)
-}
+import ./coinbox { Amount, Event, Journal }
 
 // A refund and a repaid debt both count as change.
 pub type Books {
@@ -46,6 +32,7 @@ internal fn Books.post(edit self, event: Event) {
     :paid(value) => transfer(edit @credit, edit @change, value)
     :owed(amount) => transfer(edit @credit, edit @debts, amount)
     :repaid(amount) => transfer(edit @debts, edit @change, amount)
+    :returned(_, _) | :unconfirmed(_) | :stray_coin | :pulled_back => {}
   }
 
   Journal.record(event)

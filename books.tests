@@ -1,5 +1,12 @@
 test "each event moves its amount, and is reported" {
-  events: List<Event> = [:credited(100), :sold(60), :paid(20), :owed(13), :repaid(4)]
+  events: List<Event> = [
+    :credited(100),
+    :sold(60),
+    :paid(20),
+    :owed(13),
+    :repaid(4),
+    :unconfirmed(5),
+  ]
   var books = Books.new()
   for event in events { books.post(event) }
 

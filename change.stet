@@ -12,6 +12,10 @@ pub type Amount = Int where it >= 0
 pub data Tube { value: Value, capacity: u8, count: u8 = 0, is_jammed: Bool = false }
   where count <= capacity
 
+internal fn Tube.has_room_for(self, value: Value) -> Bool {
+  @value == value and @count < @capacity and not @is_jammed
+}
+
 // How many coins one tube is to pay.
 pub data Share { value: Value, count: u8 }
 

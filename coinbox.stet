@@ -1,9 +1,13 @@
-// A driver for a coin mechanism.
+// A driver for a coin mechanism that takes payments and gives change.
+//
+// Call `tick` with each reading of the sensors. It never waits, and the box does one thing at a
+// time: it has at most one coin on its way in or out.
 
 pub module
 
-part mechanism
+part acceptor, journal, mechanism
 
+import ./books
 import ./change
 import ./currency
 import ./exit_sensor
@@ -25,3 +29,82 @@ pub type Amount = change.Amount
 pub type Tube = change.Tube
 
 pub type Beams = exit_sensor.Beams
+pub type Books = books.Books
+
+type Phase =
+  | idle
+  | admitting(Features, Value)  // The gate was opened for this coin, which has no credit yet.
+  | sorting                     // A coin that got credit hasn't landed yet.
+
+pub type CoinBox {
+  settings: Settings,
+  pub readonly currency: Currency,
+  pub readonly books: Books,
+  pub readonly tubes: List<Tube>,
+
+  // The worth of the credited coins that are in the cashbox.
+  pub readonly cashbox: Amount = 0,
+
+  // A coin was pulled back out, so the credit can't be trusted until an attendant has looked.
+  pub readonly is_locked: Bool = false,
+
+  scanner: trace.Scanner,
+  exit: exit_sensor.ExitSensor,
+  is_gate_open: Bool = false,
+  phase: Phase = :idle,
+  phase_ticks_left: u32 = 0,
+
+  // Until this runs out, a coin that was turned away may still be in front of the gate.
+  approach_ticks_left: u32 = 0,
+}
+  claim if @phase is :admitting(coin, value) { @currency.matches_only(coin, value) }
+
+// Each tube's count has to be the number of coins that it really holds.
+pub fn CoinBox.new(take currency: Currency, take tubes: List<Tube>, settings: Settings) -> CoinBox {
+  CoinBox {
+    settings,
+    currency,
+    books: Books.new(),
+    tubes,
+    scanner: trace.Scanner.new(settings.threshold),
+    exit: exit_sensor.ExitSensor.new(),
+  }
+}
+
+// Whether a coin is on its way in or out.
+pub fn CoinBox.is_busy(self) -> Bool { @phase is not :idle }
+
+// Call this at a steady rate. All of the settings' times are counted in these calls.
+pub fn CoinBox.tick(edit self, reading: Reading) uses Journal, Mechanism {
+  // Only the coin that was admitted earns credit, as it passes inward, and only once.
+  claim if old @phase is :admitting(_, value) and (old @exit).confirms(reading.beams) {
+    @books.accepted == old @books.accepted + value and @phase is not :admitting(_, _)
+  } else {
+    @books.accepted == old @books.accepted
+  }
+
+  @watch_exit(reading.beams)
+  @watch_coils(reading.coils)
+  @count_down()
+}
+
+fn CoinBox.begin(edit self, phase: Phase, ticks: Ticks) {
+  proved require if phase is :admitting(coin, value) { @currency.matches_only(coin, value) }
+
+  @phase = phase
+  @phase_ticks_left = ticks
+}
+
+fn CoinBox.count_down(edit self) {
+  if @approach_ticks_left > 0 { @approach_ticks_left -= 1 }
+  if @phase_ticks_left > 0 {
+    @phase_ticks_left -= 1
+    return
+  }
+
+  match @phase {
+    :idle => {}
+    :admitting(_, value) => @give_up_on_coin(value)
+    :sorting => @finish_sorting()
+  }
+}

@@ -97,6 +97,8 @@ pub Machine is Mechanism {
   fn push(edit self, _tube: Size) { panic("the tubes can't pay yet") }
 }
 
+pub fn Machine.is_moving(self) -> Bool { not @rolling.is_empty() }
+
 pub fn Machine.coins_in(self, tube: Size) -> Size { @stacks[tube].count }
 
 pub fn Machine.insert(edit self, piece: Piece, speed: Speed = 0.5) {

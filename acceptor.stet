@@ -1,0 +1,94 @@
+// A coin's way in: decide before it reaches the gate, confirm that it passed, and then route it.
+
+part of coinbox
+
+fn CoinBox.watch_coils(edit self, sample: Sample) {
+  match @scanner.feed(sample) {
+    some(:coin(coin)) => @decide(coin)
+    some(:unreadable) => @turn_away(none, :unreadable)
+
+    // Whatever is over the coils mustn't follow another coin in, even if that one comes back too.
+    none => if @scanner.is_busy() { @shut_gate() }
+  }
+}
+
+fn CoinBox.decide(edit self, coin: trace.Coin) {
+  claim before Mechanism.set_gate(_) { (old @currency).match_count(coin.features) == 1 }
+
+  value = match @currency.recognize(coin.features) {
+    :one(only) => only
+    :unknown => return @turn_away(none, :unknown)
+    :ambiguous => return @turn_away(none, :ambiguous)
+  }
+
+  if @reason_to_reject(coin) is some(reason) { return @turn_away(value, reason) }
+
+  Mechanism.set_gate(true)
+  @is_gate_open = true
+  @begin(:admitting(coin.features, value), @settings.passage_ticks)
+}
+
+fn CoinBox.reason_to_reject(self, coin: trace.Coin) -> Rejection? {
+  if @is_locked { return :locked }
+  if @is_busy() { return :busy }
+  if @approach_ticks_left > 0 { return :crowded }
+  if not @exit.is_clear() { return :exit_blocked }
+  if ticks_to_gate(coin, @settings) < @settings.gate_ticks { return :too_fast }
+  none
+}
+
+// How long the coin's leading edge will take to reach the gate, at the speed that it had.
+fn ticks_to_gate(coin: trace.Coin, settings: Settings) -> Int {
+  Int(coin.gap_ticks) * settings.gate_distance / settings.coil_gap - coin.rear_ticks
+}
+
+fn CoinBox.turn_away(edit self, value: Value?, reason: Rejection) {
+  @approach_ticks_left = @settings.approach_ticks
+  @books.post(:returned(value, reason))
+}
+
+fn CoinBox.watch_exit(edit self, beams: Beams) {
+  match @exit.feed(beams) {
+    none => {}
+    some(:inward) => if @phase is :admitting(_, value) {
+      @take_coin(value)
+    } else {
+      @books.post(:stray_coin)
+    }
+    some(:outward) => {
+      if @phase is :admitting(_, value) { @give_up_on_coin(value) }
+      @is_locked = true
+      @books.post(:pulled_back)
+    }
+  }
+}
+
+fn CoinBox.take_coin(edit self, value: Value) {
+  @shut_gate()
+  @begin(:sorting, @settings.sorter_ticks)
+  if @tubes.find_where(tube => tube.has_room_for(value)) is some(at) {
+    Mechanism.set_sorter(:tube(at))
+    @tubes[at].count += 1
+  } else {
+    @cashbox += value
+  }
+
+  @books.post(:credited(value))
+}
+
+// The sorter rests on the cashbox, so that a stray coin is never paid out as something else.
+fn CoinBox.finish_sorting(edit self) {
+  Mechanism.set_sorter(:cashbox)
+  @phase = :idle
+}
+
+fn CoinBox.give_up_on_coin(edit self, value: Value) {
+  @shut_gate()
+  @phase = :idle
+  @books.post(:unconfirmed(value))
+}
+
+fn CoinBox.shut_gate(edit self) {
+  if @is_gate_open { Mechanism.set_gate(false) }
+  @is_gate_open = false
+}

@@ -1,0 +1,30 @@
+// What the box reports.
+
+part of coinbox
+
+// The program that runs the box provides this. It's called within a tick, so it has to be quick.
+pub port Journal {
+  record(event: Event)
+}
+
+// The first five move money in the books, and the others don't.
+pub type Event =
+  | credited(Value)  // A coin was taken, and added to the credit.
+  | sold(Amount)  // A price was taken from the credit.
+  | paid(Value)  // A coin of change or of a refund reached the visitor.
+  | owed(Amount)  // The tubes couldn't pay this much of the credit, so it's now a debt.
+  | repaid(Amount)  // An attendant paid this much of the debts by hand.
+  | returned(Value?, Rejection)  // The gate stayed shut. A coin that was recognized has its value.
+  | unconfirmed(Value)  // A coin was admitted, but wasn't seen to pass. It came back or is stuck.
+  | stray_coin  // Something passed inward unexpectedly, such as a coin that had been stuck.
+  | pulled_back  // Something passed outward, so the box is locked.
+
+pub type Rejection =
+  | unreadable  // It wasn't one coin, rolling forward.
+  | unknown     // It matches no denomination.
+  | ambiguous   // It matches more than one.
+  | locked
+  | busy          // Another coin is on its way in or out.
+  | crowded       // Opening the gate might let in the coin before it, which was turned away.
+  | exit_blocked  // A beam is broken, so its passage couldn't be confirmed.
+  | too_fast      // The gate couldn't open in time.

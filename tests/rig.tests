@@ -1,0 +1,43 @@
+// A box in a simulated mechanism, with a record of what it has reported.
+
+import coinbox { CoinBox, Currency, Event, Journal, Mechanism, Reading, Tube, Value }
+import coinbox/simulator { Machine, Piece, Speed }
+
+pub const learned: Currency = simulator.learn_currency()
+
+type Recorder { events: List<Event> = [] }
+
+Recorder is Journal {
+  fn record(edit self, event: Event) { @events.push(event) }
+}
+
+pub type Rig { pub box: CoinBox, pub machine: Machine, recorder: Recorder = Recorder {} }
+
+pub fn Rig.new(tubes: [Tube], seed: Int = 0, currency: Currency = learned) -> Rig {
+  Rig { box: CoinBox.new(currency, tubes, simulator.settings), machine: Machine.new(tubes, seed) }
+}
+
+pub fn tube(value: Value, count: u8, capacity: u8 = 10) -> Tube { Tube { value, capacity, count } }
+
+// Returns what has been reported since the last call.
+pub fn Rig.events(edit self) -> List<Event> { replace(edit @recorder.events, []) }
+
+// Gives the box a reading that needn't come from the machine.
+pub fn Rig.feed(edit self, reading: Reading) {
+  with Mechanism = edit @machine, Journal = edit @recorder { @box.tick(reading) }
+}
+
+pub fn Rig.run(edit self, ticks: Int) {
+  for _ in 0..ticks { @feed(@machine.step()) }
+}
+
+// Runs until nothing is moving, and the box is ready for another coin.
+pub fn Rig.settle(edit self) {
+  while @machine.is_moving() or @box.is_busy() { @run(1) }
+  @run(simulator.settings.approach_ticks)
+}
+
+pub fn Rig.drop(edit self, piece: Piece, speed: Speed = 0.5) {
+  @machine.insert(piece, speed)
+  @settle()
+}
