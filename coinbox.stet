@@ -5,7 +5,7 @@
 
 pub module
 
-part acceptor, journal, mechanism
+part acceptor, journal, mechanism, payout
 
 import ./books
 import ./change
@@ -35,6 +35,7 @@ type Phase =
   | idle
   | admitting(Features, Value)  // The gate was opened for this coin, which has no credit yet.
   | sorting                     // A coin that got credit hasn't landed yet.
+  | paying(Size)                // This tube was pushed, and its coin hasn't fallen yet.
 
 pub type CoinBox {
   settings: Settings,
@@ -50,6 +51,7 @@ pub type CoinBox {
 
   scanner: trace.Scanner,
   exit: exit_sensor.ExitSensor,
+  planner: change.Planner,
   is_gate_open: Bool = false,
   phase: Phase = :idle,
   phase_ticks_left: u32 = 0,
@@ -57,7 +59,8 @@ pub type CoinBox {
   // Until this runs out, a coin that was turned away may still be in front of the gate.
   approach_ticks_left: u32 = 0,
 }
-  claim if @phase is :admitting(coin, value) { @currency.matches_only(coin, value) }
+  claim @planner.is_for(@tubes)
+  claim @allows(@phase)
 
 // Each tube's count has to be the number of coins that it really holds.
 pub fn CoinBox.new(take currency: Currency, take tubes: List<Tube>, settings: Settings) -> CoinBox {
@@ -65,6 +68,7 @@ pub fn CoinBox.new(take currency: Currency, take tubes: List<Tube>, settings: Se
     settings,
     currency,
     books: Books.new(),
+    planner: change.Planner.new(tubes),
     tubes,
     scanner: trace.Scanner.new(settings.threshold),
     exit: exit_sensor.ExitSensor.new(),
@@ -85,11 +89,12 @@ pub fn CoinBox.tick(edit self, reading: Reading) uses Journal, Mechanism {
 
   @watch_exit(reading.beams)
   @watch_coils(reading.coils)
+  if reading.fallen_from is some(tube) { @watch_tubes(tube) }
   @count_down()
 }
 
 fn CoinBox.begin(edit self, phase: Phase, ticks: Ticks) {
-  proved require if phase is :admitting(coin, value) { @currency.matches_only(coin, value) }
+  proved require @allows(phase)
 
   @phase = phase
   @phase_ticks_left = ticks
@@ -106,5 +111,20 @@ fn CoinBox.count_down(edit self) {
     :idle => {}
     :admitting(_, value) => @give_up_on_coin(value)
     :sorting => @finish_sorting()
+    :paying(_) => panic("jams aren't handled yet")
   }
+}
+
+// The coin that's being let in matches exactly one denomination. The coin that's being paid is in a
+// tube that works, and is worth no more than the credit.
+spec fn CoinBox.allows(self, phase: Phase) -> Bool {
+  match phase {
+    :idle | :sorting => true
+    :admitting(coin, value) => @currency.matches_only(coin, value)
+    :paying(tube) => tube < @tubes.size and can_push(@tubes[tube], @books.credit)
+  }
+}
+
+spec fn can_push(tube: Tube, credit: Int) -> Bool {
+  tube.count > 0 and not tube.is_jammed and tube.value <= credit
 }

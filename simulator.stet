@@ -48,6 +48,7 @@ const acceleration = 0.000_015  // 1.5 m/s², in millimeters and ticks.
 const noise = 12
 const gate_travel_ticks = 150
 const sorter_travel_ticks = 100
+const stroke_ticks = 1200
 
 // `at` is the coin's center. No two coins are quite alike, so each has its own levels.
 type Rolling {
@@ -61,6 +62,8 @@ type Rolling {
 
 type Stack { value: Value, capacity: u8, count: Size }
 
+type Stroke { tube: Size, ticks_left: Int }
+
 pub type Machine {
   rng: random.Rng,
   rolling: List<Rolling> = [],  // The coin that went in first comes first.
@@ -69,8 +72,10 @@ pub type Machine {
   route: Route = :cashbox,
   sorter_ticks_left: Int = 0,
   stacks: List<Stack>,
+  stroke: Stroke? = none,
   pub readonly cashbox: List<Piece> = [],
-  pub readonly cup: List<Piece> = [],  // All that has come back to visitors.
+  pub readonly cup: List<Piece> = [],  // All that has come back from the gate.
+  pub readonly paid_out: List<Value> = [],
 }
 
 // The same seed always gives the same noise and the same coins.
@@ -94,10 +99,14 @@ pub Machine is Mechanism {
     @route = route
   }
 
-  fn push(edit self, _tube: Size) { panic("the tubes can't pay yet") }
+  fn push(edit self, tube: Size) {
+    if @stroke is not none { panic("two slides moved at once") }
+    if @stacks[tube].count == 0 { panic("an empty tube was pushed") }
+    @stroke = Stroke { tube, ticks_left: stroke_ticks }
+  }
 }
 
-pub fn Machine.is_moving(self) -> Bool { not @rolling.is_empty() }
+pub fn Machine.is_moving(self) -> Bool { not @rolling.is_empty() or @stroke is not none }
 
 pub fn Machine.coins_in(self, tube: Size) -> Size { @stacks[tube].count }
 
@@ -123,7 +132,20 @@ pub fn Machine.step(edit self) -> Reading {
     if @steer(at) is :rolling { at += 1 } else { _ = @rolling.remove(at) }
   }
 
-  Reading { coils: @read_coils(), beams: @read_beams() }
+  Reading { coils: @read_coils(), beams: @read_beams(), fallen_from: @move_slide() }
+}
+
+// Returns the tube that a coin falls from, if one does.
+fn Machine.move_slide(edit self) -> Size? {
+  Stroke { tube, ticks_left } = try @stroke.take()
+  if ticks_left > 0 {
+    @stroke = Stroke { tube, ticks_left: ticks_left - 1 }
+    return none
+  }
+
+  @stacks[tube].count -= 1
+  @paid_out.push(@stacks[tube].value)
+  tube
 }
 
 fn Machine.roll(edit self, at: Size) {

@@ -1,6 +1,6 @@
 // A box in a simulated mechanism, with a record of what it has reported.
 
-import coinbox { CoinBox, Currency, Event, Journal, Mechanism, Reading, Tube, Value }
+import coinbox { Amount, CoinBox, Currency, Event, Journal, Mechanism, Reading, Tube, Value }
 import coinbox/simulator { Machine, Piece, Speed }
 
 pub const learned: Currency = simulator.learn_currency()
@@ -40,4 +40,20 @@ pub fn Rig.settle(edit self) {
 pub fn Rig.drop(edit self, piece: Piece, speed: Speed = 0.5) {
   @machine.insert(piece, speed)
   @settle()
+}
+
+pub fn Rig.sell(edit self, price: Amount) {
+  with Mechanism = edit @machine, Journal = edit @recorder { @box.sell(price) }
+}
+
+pub fn Rig.refund(edit self) {
+  with Mechanism = edit @machine, Journal = edit @recorder { @box.refund() }
+}
+
+// Returns a rig that has taken these coins, with nothing left to report.
+pub fn paid_with(pieces: [Piece], tubes: [Tube]) -> Rig {
+  var rig = Rig.new(tubes)
+  for piece in pieces { rig.drop(piece) }
+  _ = rig.events()
+  rig
 }

@@ -1,0 +1,90 @@
+// Sales, refunds, and a coin's way out.
+//
+// The box pays one coin at a time, and plans afresh for each from what the tubes hold then. So a
+// jam only has to take its tube out of use.
+
+part of coinbox
+
+pub type Refusal = locked | busy | not_enough_credit | no_exact_change
+
+Refusal is Shown {
+  fn text(self) -> Text {
+    match self {
+      :locked => "the box is locked until an attendant has looked at it"
+      :busy => "a coin is on its way in or out"
+      :not_enough_credit => "the price is more than the credit"
+      :no_exact_change => "the tubes can't pay the exact change"
+    }
+  }
+}
+
+// Whether the tubes could pay exactly this amount now. It edits only the planner's scratch space.
+pub fn CoinBox.can_pay(edit self, amount: Amount) -> Bool {
+  claim if result { @has_plan_for(@tubes, amount) }
+
+  @planner.plan(@tubes, amount) == amount
+}
+
+// Takes the price from the credit, and starts to pay the rest as change, which later ticks finish.
+// A refused sale moves no money.
+pub fn CoinBox.sell(edit self, price: Amount) fails Refusal uses Journal, Mechanism {
+  claim if succeeds {
+    price <= old @books.credit and @books.sales == old @books.sales + price
+  }
+
+  claim if succeeds { @has_plan_for(old @tubes, old @books.credit - price) }
+  claim if fails { identical(@books, old @books) and @tubes == old @tubes }
+  claim if fails { Mechanism.push never called }
+
+  @check_ready()
+  if price > @books.credit { fail :not_enough_credit }
+  if not @can_pay(@books.credit - price) { fail :no_exact_change }
+
+  @books.post(:sold(price))
+  @pay_from_plan()
+}
+
+// Starts to pay back the credit. Whatever the tubes can't pay becomes a debt.
+pub fn CoinBox.refund(edit self) fails Refusal uses Journal, Mechanism {
+  @check_ready()
+  @pay_next_coin()
+}
+
+fn CoinBox.check_ready(self) fails Refusal {
+  if @is_locked { fail :locked }
+  if @is_busy() { fail :busy }
+}
+
+fn CoinBox.pay_next_coin(edit self) {
+  proved require @phase is :idle
+
+  _ = @planner.plan(@tubes, @books.credit)
+  @pay_from_plan()
+}
+
+fn CoinBox.pay_from_plan(edit self) {
+  proved require @phase is :idle
+  proved require change.can_give(@tubes, @planner.shares)
+  proved require change.worth(@planner.shares) <= @books.credit
+
+  if @planner.first_tube() is some(tube) {
+    Mechanism.push(tube)
+    @begin(:paying(tube), @settings.payout_ticks)
+  } else if @books.credit > 0 {
+    @books.post(:owed(@books.credit))
+  }
+}
+
+fn CoinBox.watch_tubes(edit self, tube: Size) {
+  if @phase != :paying(tube) { return }
+
+  @phase = :idle
+  @tubes[tube].count -= 1
+  @books.post(:paid(@tubes[tube].value))
+  @pay_next_coin()
+}
+
+// The planner's latest plan pays exactly this amount, with coins that are in tubes that work.
+spec fn CoinBox.has_plan_for(self, stock: [Tube], amount: Int) -> Bool {
+  change.can_give(stock, @planner.shares) and change.worth(@planner.shares) == amount
+}
