@@ -80,6 +80,8 @@ pub fn CoinBox.is_busy(self) -> Bool { @phase is not :idle }
 
 // Call this at a steady rate. All of the settings' times are counted in these calls.
 pub fn CoinBox.tick(edit self, reading: Reading) uses Journal, Mechanism {
+  require if reading.fallen_from is some(tube) { tube < @tubes.size }
+
   // Only the coin that was admitted earns credit, as it passes inward, and only once.
   claim if old @phase is :admitting(_, value) and (old @exit).confirms(reading.beams) {
     @books.accepted == old @books.accepted + value and @phase is not :admitting(_, _)
@@ -111,7 +113,7 @@ fn CoinBox.count_down(edit self) {
     :idle => {}
     :admitting(_, value) => @give_up_on_coin(value)
     :sorting => @finish_sorting()
-    :paying(_) => panic("jams aren't handled yet")
+    :paying(tube) => @give_up_on_tube(tube)
   }
 }
 

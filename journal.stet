@@ -18,6 +18,8 @@ pub type Event =
   | unconfirmed(Value)  // A coin was admitted, but wasn't seen to pass. It came back or is stuck.
   | stray_coin  // Something passed inward unexpectedly, such as a coin that had been stuck.
   | pulled_back  // Something passed outward, so the box is locked.
+  | jammed(Size)  // This tube gave no coin, and is now out of use.
+  | spilled(Value)  // A coin fell unasked, such as from a jam. It's the library's loss.
 
 pub type Rejection =
   | unreadable  // It wasn't one coin, rolling forward.

@@ -26,7 +26,8 @@ pub data Reading {
   coils: Sample = Sample { front: 0, rear: 0 },
   beams: Beams = :neither,
 
-  // The tube that a coin has just fallen from. Each coin is in just one reading.
+  // The tube that a coin has just fallen from. Each coin is in just one reading, so if two fall at
+  // once, keep one for the next.
   fallen_from: Size? = none,
 }
 

@@ -76,11 +76,26 @@ fn CoinBox.pay_from_plan(edit self) {
 }
 
 fn CoinBox.watch_tubes(edit self, tube: Size) {
-  if @phase != :paying(tube) { return }
+  require tube < @tubes.size
+
+  value = @tubes[tube].value
+  if @phase != :paying(tube) {
+    // The tube may have held more coins than the box was told.
+    if @tubes[tube].count > 0 { @tubes[tube].count -= 1 }
+    return @books.post(:spilled(value))
+  }
 
   @phase = :idle
   @tubes[tube].count -= 1
-  @books.post(:paid(@tubes[tube].value))
+  @books.post(:paid(value))
+  @pay_next_coin()
+}
+
+// The tube isn't pushed again, since that could free two coins.
+fn CoinBox.give_up_on_tube(edit self, tube: Size) {
+  @phase = :idle
+  @tubes[tube].is_jammed = true
+  @books.post(:jammed(tube))
   @pay_next_coin()
 }
 

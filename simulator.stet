@@ -60,7 +60,10 @@ type Rolling {
   is_past_gate: Bool = false,
 }
 
-type Stack { value: Value, capacity: u8, count: Size }
+type Stack { value: Value, capacity: u8, count: Size, slide: Slide = :free }
+
+// A sticky slide jams on its next stroke, with a coin caught in it.
+type Slide = free | sticky | jammed | shaken
 
 type Stroke { tube: Size, ticks_left: Int }
 
@@ -102,6 +105,7 @@ pub Machine is Mechanism {
   fn push(edit self, tube: Size) {
     if @stroke is not none { panic("two slides moved at once") }
     if @stacks[tube].count == 0 { panic("an empty tube was pushed") }
+    if @stacks[tube].slide is :jammed { panic("a jammed tube was pushed") }
     @stroke = Stroke { tube, ticks_left: stroke_ticks }
   }
 }
@@ -120,6 +124,16 @@ pub fn Machine.insert(edit self, piece: Piece, speed: Speed = 0.5) {
   })
 }
 
+// The tube's next stroke will jam.
+pub fn Machine.make_sticky(edit self, tube: Size) {
+  if @stacks[tube].slide is :free { @stacks[tube].slide = :sticky }
+}
+
+// If a coin is caught in this tube's slide, it falls at the next tick that no other coin does.
+pub fn Machine.shake(edit self, tube: Size) {
+  if @stacks[tube].slide is :jammed { @stacks[tube].slide = :shaken }
+}
+
 // Moves everything on by one tick, and reads the sensors.
 pub fn Machine.step(edit self) -> Reading {
   @gate_position =
@@ -132,10 +146,18 @@ pub fn Machine.step(edit self) -> Reading {
     if @steer(at) is :rolling { at += 1 } else { _ = @rolling.remove(at) }
   }
 
-  Reading { coils: @read_coils(), beams: @read_beams(), fallen_from: @move_slide() }
+  fallen_from = @move_slide() else @stacks.find_where(stack => stack.slide is :shaken)
+  if fallen_from is some(tube) {
+    edit stack = @stacks[tube]
+    stack.slide = :free
+    stack.count -= 1
+    @paid_out.push(stack.value)
+  }
+
+  Reading { coils: @read_coils(), beams: @read_beams(), fallen_from }
 }
 
-// Returns the tube that a coin falls from, if one does.
+// Returns the tube whose stroke has just freed a coin, if one has.
 fn Machine.move_slide(edit self) -> Size? {
   Stroke { tube, ticks_left } = try @stroke.take()
   if ticks_left > 0 {
@@ -143,8 +165,11 @@ fn Machine.move_slide(edit self) -> Size? {
     return none
   }
 
-  @stacks[tube].count -= 1
-  @paid_out.push(@stacks[tube].value)
+  if @stacks[tube].slide is :sticky {
+    @stacks[tube].slide = :jammed
+    return none
+  }
+
   tube
 }
 
@@ -185,6 +210,7 @@ fn Machine.steer(edit self, at: Size) -> Progress {
       edit stack = @stacks[tube]
       if coin.piece.worth != stack.value { panic("a coin went into the wrong tube") }
       if stack.count == stack.capacity { panic("a tube overflowed") }
+      if stack.slide is :jammed { panic("a coin went into a jammed tube") }
       stack.count += 1
     }
   }
