@@ -5,7 +5,7 @@
 
 pub module
 
-part acceptor, journal, mechanism, payout
+part acceptor, attendant, journal, mechanism, payout
 
 import ./books
 import ./change

@@ -134,6 +134,14 @@ pub fn Machine.shake(edit self, tube: Size) {
   if @stacks[tube].slide is :jammed { @stacks[tube].slide = :shaken }
 }
 
+// Clears any jam, and leaves the tube with this many coins.
+pub fn Machine.restock(edit self, tube: Size, count: Size) {
+  require count <= @stacks[tube].capacity
+
+  @stacks[tube].count = count
+  @stacks[tube].slide = :free
+}
+
 // Moves everything on by one tick, and reads the sensors.
 pub fn Machine.step(edit self) -> Reading {
   @gate_position =

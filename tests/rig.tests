@@ -50,6 +50,15 @@ pub fn Rig.refund(edit self) {
   with Mechanism = edit @machine, Journal = edit @recorder { @box.refund() }
 }
 
+pub fn Rig.repay(edit self, amount: Amount) {
+  with Journal = edit @recorder { @box.repay(amount) }
+}
+
+pub fn Rig.restock(edit self, at: Size, count: Size) {
+  @box.restock(at, count)
+  @machine.restock(at, count)
+}
+
 // Returns a rig that has taken these coins, with nothing left to report.
 pub fn paid_with(pieces: [Piece], tubes: [Tube]) -> Rig {
   var rig = Rig.new(tubes)

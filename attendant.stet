@@ -1,0 +1,41 @@
+// What an attendant does with the box open.
+
+part of coinbox
+
+pub type ServiceError = busy | over_capacity | more_than_owed
+
+ServiceError is Shown {
+  fn text(self) -> Text {
+    match self {
+      :busy => "a coin is on its way in or out"
+      :over_capacity => "the tube can't hold that many coins"
+      :more_than_owed => "the amount is more than the debts"
+    }
+  }
+}
+
+// Records that a tube has been cleared of any jam, and now holds `count` coins.
+pub fn CoinBox.restock(edit self, tube: Size, count: Size) fails ServiceError {
+  require tube < @tubes.size
+
+  if @is_busy() { fail :busy }
+  if count > @tubes[tube].capacity { fail :over_capacity }
+  @tubes[tube].count = u8(count)
+  @tubes[tube].is_jammed = false
+}
+
+// Records that the cashbox has been emptied, and returns what it should have held.
+pub fn CoinBox.empty_cashbox(edit self) -> Amount fails ServiceError {
+  if @is_busy() { fail :busy }
+  replace(edit @cashbox, 0)
+}
+
+// Records that this much of the debts has been paid by hand.
+pub fn CoinBox.repay(edit self, amount: Amount) fails ServiceError uses Journal {
+  if amount > @books.debts { fail :more_than_owed }
+  @books.post(:repaid(amount))
+}
+
+// The credit stays as it is. The coin that was pulled out may still be counted in a tube, so count
+// them and call `restock`.
+pub fn CoinBox.unlock(edit self) { @is_locked = false }
