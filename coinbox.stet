@@ -61,6 +61,9 @@ pub type CoinBox {
 }
   claim @planner.is_for(@tubes)
   claim @allows(@phase)
+  // Only a tick gives credit, and whatever changes the books reports it.
+  claim every pub method except [tick] { @books.accepted == old @books.accepted }
+  claim every method { is_reported(old @books, @books, Journal.record.calls) }
 
 // Each tube's count has to be the number of coins that it really holds.
 pub fn CoinBox.new(take currency: Currency, take tubes: List<Tube>, settings: Settings) -> CoinBox {
@@ -88,6 +91,16 @@ pub fn CoinBox.tick(edit self, reading: Reading) uses Journal, Mechanism {
   } else {
     @books.accepted == old @books.accepted
   }
+
+  // Change counts as paid only when it's seen to fall, and a payout leaves no credit behind.
+  claim if old @phase is :paying(tube) and reading.fallen_from == tube {
+    @books.change == old @books.change + @tubes[tube].value
+  } else {
+    @books.change == old @books.change
+  }
+
+  claim if old @phase is :paying(_) { @phase is :paying(_) or @books.credit == 0 }
+  claim never uses Mechanism.push except [CoinBox.push]
 
   @watch_exit(reading.beams)
   @watch_coils(reading.coils)

@@ -30,3 +30,11 @@ pub type Rejection =
   | crowded       // Opening the gate might let in the coin before it, which was turned away.
   | exit_blocked  // A beam is broken, so its passage couldn't be confirmed.
   | too_fast      // The gate couldn't open in time.
+
+// These reports add up to the whole difference between the two sets of books.
+spec fn is_reported(before: Books, after: Books, reports: [CallOf<Journal.record>]) -> Bool {
+  after.accepted == before.accepted + reports.sum(call => books.accepted_by(call.args.event))
+    and after.sales == before.sales + reports.sum(call => books.sold_by(call.args.event))
+    and after.change == before.change + reports.sum(call => books.paid_by(call.args.event))
+    and after.debts == before.debts + reports.sum(call => books.owed_by(call.args.event))
+}

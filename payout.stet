@@ -28,13 +28,19 @@ pub fn CoinBox.can_pay(edit self, amount: Amount) -> Bool {
 // Takes the price from the credit, and starts to pay the rest as change, which later ticks finish.
 // A refused sale moves no money.
 pub fn CoinBox.sell(edit self, price: Amount) fails Refusal uses Journal, Mechanism {
+  // The credit covers the price, and the tubes hold the exact change.
   claim if succeeds {
     price <= old @books.credit and @books.sales == old @books.sales + price
   }
 
   claim if succeeds { @has_plan_for(old @tubes, old @books.credit - price) }
+
   claim if fails { identical(@books, old @books) and @tubes == old @tubes }
   claim if fails { Mechanism.push never called }
+
+  // No credit is left behind.
+  claim if succeeds { @phase is :paying(_) or @books.credit == 0 }
+  claim never uses Mechanism.push except [CoinBox.push]
 
   @check_ready()
   if price > @books.credit { fail :not_enough_credit }
@@ -46,6 +52,9 @@ pub fn CoinBox.sell(edit self, price: Amount) fails Refusal uses Journal, Mechan
 
 // Starts to pay back the credit. Whatever the tubes can't pay becomes a debt.
 pub fn CoinBox.refund(edit self) fails Refusal uses Journal, Mechanism {
+  claim if succeeds { @phase is :paying(_) or @books.credit == 0 }
+  claim never uses Mechanism.push except [CoinBox.push]
+
   @check_ready()
   @pay_next_coin()
 }
@@ -68,11 +77,18 @@ fn CoinBox.pay_from_plan(edit self) {
   proved require change.worth(@planner.shares) <= @books.credit
 
   if @planner.first_tube() is some(tube) {
-    Mechanism.push(tube)
-    @begin(:paying(tube), @settings.payout_ticks)
+    @push(tube)
   } else if @books.credit > 0 {
     @books.post(:owed(@books.credit))
   }
+}
+
+// Every push goes through here, so each one has to prove that the coin is there and is due.
+fn CoinBox.push(edit self, tube: Size) {
+  proved require @phase is :idle and @allows(:paying(tube))
+
+  Mechanism.push(tube)
+  @begin(:paying(tube), @settings.payout_ticks)
 }
 
 fn CoinBox.watch_tubes(edit self, tube: Size) {
