@@ -61,8 +61,10 @@ pub type CoinBox {
 }
   claim @planner.is_for(@tubes)
   claim @allows(@phase)
-  // Only a tick gives credit, and whatever changes the books reports it.
+  // Each account has its own way in, and whatever changes the books reports it.
   claim every pub method except [tick] { @books.accepted == old @books.accepted }
+  claim every pub method except [sell] { @books.sales == old @books.sales }
+  claim every pub method except [tick, repay] { @books.change == old @books.change }
   claim every method { is_reported(old @books, @books, Journal.record.calls) }
 
 // Each tube's count has to be the number of coins that it really holds.
