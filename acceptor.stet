@@ -76,7 +76,7 @@ fn CoinBox.take_coin(edit self, value: Value) {
   @books.post(:credited(value))
 }
 
-// The sorter rests on the cashbox, so that a stray coin is never paid out as something else.
+// The sorter rests on the cashbox, to keep stray coins out of the tubes.
 fn CoinBox.finish_sorting(edit self) {
   Mechanism.set_sorter(:cashbox)
   @phase = :idle

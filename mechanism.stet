@@ -12,9 +12,11 @@ pub type Route = cashbox | tube(Size)
 // Each operation starts a movement, and returns at once. At the start, the gate has to be shut and
 // the sorter has to lead to the cashbox.
 pub port Mechanism {
-  // A coin that meets a shut gate rolls to the return cup.
+  // A coin that meets a shut gate rolls to the return cup. The gate has to shut in less time than a
+  // coin takes to reach it from the front coil.
   set_gate(is_open: Bool)
 
+  // This is called as a coin leaves the exit sensor, so the sorter has to move before it arrives.
   set_sorter(route: Route)
 
   // One stroke of a tube's slide, which pays one coin unless it jams.
