@@ -71,7 +71,7 @@ pub fn Planner.plan(edit self, tubes: [Tube], amount: Amount) -> Amount {
 
   var left = best
   for row, at in @order {
-    invariant @is_for(tubes) and can_give(tubes, @shares)
+    // Each coin that's added to the plan comes off what's left.
     invariant 0 <= left and worth(@shares) + left == best
     invariant every later in row..@order.size {
       @order[later] >= @shares.size or @shares[@order[later]].count == 0

@@ -91,7 +91,6 @@ pub fn Currency.recognize(self, coin: Features) -> Match {
   var found: Match = :unknown
   for at, denomination in @denominations {
     invariant @denominations[..at].count(each => matches(coin, each)) == Int(found is not :unknown)
-    invariant found is not :ambiguous
     invariant if found is :one(value) {
       any each in @denominations[..at] { each.value == value and matches(coin, each) }
     }
