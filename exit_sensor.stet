@@ -28,6 +28,7 @@ pub fn ExitSensor.is_clear(self) -> Bool { @latest == :neither }
 // coin may rock on its way. One that turns back has made no passage.
 pub fn ExitSensor.feed(edit self, beams: Beams) -> Passage? {
   claim (result == :inward) == (old self).confirms(beams)
+  claim (result == :outward) == (old self).sees_pull(beams)
   claim @seen == if beams == :neither { [] } else { old @seen + [beams] }
   claim never allocates
 
@@ -39,10 +40,11 @@ pub fn ExitSensor.feed(edit self, beams: Beams) -> Passage? {
     return none
   }
 
-  // A jump only casts doubt on credit. Otherwise a sharp tug on a string would go unnoticed.
+  // A missed reading only casts doubt on credit. Otherwise a sharp tug on a string would go
+  // unnoticed.
   passage: Passage? = match (@first, @latest) {
     (:outer, :inner) if not @has_jumped => :inward
-    (:inner, :outer) => :outward
+    (:inner, :outer | :both) | (:both, :outer) => :outward
     else => none
   }
 
@@ -61,6 +63,17 @@ table is_jump(from: Beams, to: Beams) -> Bool {
 pub spec fn ExitSensor.confirms(self, beams: Beams) -> Bool {
   beams == :neither and @seen.first() == :outer and @seen.last() == :inner and is_smooth(@seen)
 }
+
+// This reading completes a passage that was last seen further out than it began.
+pub spec fn ExitSensor.sees_pull(self, beams: Beams) -> Bool {
+  beams == :neither
+    and @seen.first() is some(began)
+    and @seen.last() is some(ended)
+    and depth(ended) < depth(began)
+}
+
+// How far in a coin is, from midway between the beams.
+spec fn depth(beams: Beams) -> Int { Int(beams == :inner) - Int(beams == :outer) }
 
 // From one reading to the next, some beam stays broken.
 spec fn is_smooth(seen: [Beams]) -> Bool {

@@ -33,3 +33,24 @@ test "flashes that no coin could make aren't a passage inward" {
 test "a tug that's too sharp to follow is still a passage outward" {
   expect passages([:inner, :outer, :neither]) == [:outward]
 }
+
+// What the beams, 6 mm apart, show as a coin of 17 mm moves this far outward at each tick.
+fn tug(start: Int, speed: Int) -> List<Beams> {
+  List.filled_by(50, tick => match start + tick * speed {
+    0..=5 => Beams.inner
+    6..=16 => :both
+    17..=22 => :outer
+    else => :neither
+  })
+}
+
+test "a tug at any speed is a passage outward, if two readings show which way it went" {
+  for speed in 1..=23 {
+    for start in 0..speed {
+      readings = tug(start, speed)
+      is_seen_to_move = readings.any(beams => beams != readings[0] and beams != :neither)
+      expect (speed, passages(readings))
+        == (speed, List.filled(Int(is_seen_to_move), Passage.outward))
+    }
+  }
+}
