@@ -3,6 +3,9 @@
 part of coinbox
 
 fn CoinBox.watch_coils(edit self, sample: Sample) {
+  claim @books == old @books and @tubes == old @tubes
+  claim @phase == old @phase or (old @phase is :idle and @phase is :admitting(_, _))
+
   match @scanner.feed(sample) {
     some(:coin(coin)) => @decide(coin)
     some(:unreadable) => @turn_away(none, :unreadable)
@@ -48,6 +51,17 @@ fn CoinBox.turn_away(edit self, value: Value?, reason: Rejection) {
 }
 
 fn CoinBox.watch_exit(edit self, beams: Beams) {
+  spec is_pulled = (old @exit).sees_pull(beams)
+  claim @is_locked == (old @is_locked or is_pulled)
+  claim if is_pulled { Journal.record(:pulled_back) called }
+  claim if old @phase is :admitting(_, value) and (old @exit).confirms(beams) {
+    @books.accepted == old @books.accepted + value and @phase is :sorting
+  } else {
+    @books == old @books
+      and @tubes == old @tubes
+      and @phase == if old @phase is :admitting(_, _) and is_pulled { :idle } else { old @phase }
+  }
+
   match @exit.feed(beams) {
     none => {}
     some(:inward) => if @phase is :admitting(_, value) {

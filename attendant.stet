@@ -38,4 +38,8 @@ pub fn CoinBox.repay(edit self, amount: Amount) fails ServiceError uses Journal 
 
 // The credit stays as it is. The coin that was pulled out may still be counted in a tube, so count
 // them and call `restock`.
-pub fn CoinBox.unlock(edit self) { @is_locked = false }
+pub fn CoinBox.unlock(edit self) {
+  claim identical(self, CoinBox { ..old self, is_locked: false })
+
+  @is_locked = false
+}

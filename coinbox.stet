@@ -62,10 +62,18 @@ pub type CoinBox {
   claim @planner.is_for(@tubes)
   claim @allows(@phase)
   // Each account has its own way in, and whatever changes the books reports it.
-  claim every pub method except [tick] { @books.accepted == old @books.accepted }
-  claim every pub method except [sell] { @books.sales == old @books.sales }
-  claim every pub method except [tick, repay] { @books.change == old @books.change }
+  claim every method except [tick, watch_exit, take_coin] { @books.accepted == old @books.accepted }
+  claim every method except [sell] { @books.sales == old @books.sales }
+  claim every method except [tick, watch_tubes, repay] { @books.change == old @books.change }
   claim every method { is_reported(old @books, @books, Journal.record.calls) }
+  // Only a tick locks the box, and only `unlock` unlocks it. Meanwhile it admits and sells nothing.
+  claim every method except [tick, watch_exit, unlock] { @is_locked == old @is_locked }
+  claim every method {
+    if old @is_locked { Mechanism.set_gate(true) never called }
+  }
+  // Only a reading changes what the sensors have seen.
+  claim every method except [tick, watch_exit] { identical(@exit, old @exit) }
+  claim every method except [tick, watch_coils] { @scanner == old @scanner }
 
 // Each tube's count has to be the number of coins that it really holds.
 pub fn CoinBox.new(take currency: Currency, take tubes: List<Tube>, settings: Settings) -> CoinBox {
@@ -94,6 +102,13 @@ pub fn CoinBox.tick(edit self, reading: Reading) uses Journal, Mechanism {
     @books.accepted == old @books.accepted
   }
 
+  // The exit sensor is given every reading, and a passage outward locks the box.
+  spec is_pulled = (old @exit).sees_pull(reading.beams)
+  claim @exit.seen == if reading.beams == :neither { [] } else { old @exit.seen + [reading.beams] }
+  claim @is_locked == (old @is_locked or is_pulled)
+  claim if old @is_locked { @books.accepted == old @books.accepted }
+  claim if is_pulled { Journal.record(:pulled_back) called }
+
   // Change counts as paid only when it's seen to fall, and a payout leaves no credit behind.
   claim if old @phase is :paying(tube) and reading.fallen_from == tube {
     @books.change == old @books.change + @tubes[tube].value
@@ -101,7 +116,7 @@ pub fn CoinBox.tick(edit self, reading: Reading) uses Journal, Mechanism {
     @books.change == old @books.change
   }
 
-  claim if old @phase is :paying(_) { @phase is :paying(_) or @books.credit == 0 }
+  claim if old @phase is :paying(_) { @is_paying_all() }
   claim never uses Mechanism.push except [CoinBox.push]
 
   @watch_exit(reading.beams)
@@ -118,6 +133,14 @@ fn CoinBox.begin(edit self, phase: Phase, ticks: Ticks) {
 }
 
 fn CoinBox.count_down(edit self) {
+  claim if old @phase is :paying(_) {
+    @is_paying_all()
+  } else {
+    @books == old @books
+      and @tubes == old @tubes
+      and @phase == if old @phase_ticks_left == 0 { :idle } else { old @phase }
+  }
+
   if @approach_ticks_left > 0 { @approach_ticks_left -= 1 }
   if @phase_ticks_left > 0 {
     @phase_ticks_left -= 1
@@ -132,12 +155,12 @@ fn CoinBox.count_down(edit self) {
   }
 }
 
-// The coin that's being let in matches exactly one denomination. The coin that's being paid is in a
-// tube that works, and is worth no more than the credit.
+// The coin that's being let in matches exactly one denomination, and the box isn't locked. The coin
+// that's being paid is in a tube that works, and is worth no more than the credit.
 spec fn CoinBox.allows(self, phase: Phase) -> Bool {
   match phase {
     :idle | :sorting => true
-    :admitting(coin, value) => @currency.matches_only(coin, value)
+    :admitting(coin, value) => @currency.matches_only(coin, value) and not @is_locked
     :paying(tube) => tube < @tubes.size and can_push(@tubes[tube], @books.credit)
   }
 }

@@ -35,11 +35,12 @@ pub fn CoinBox.sell(edit self, price: Amount) fails Refusal uses Journal, Mechan
 
   claim if succeeds { @has_plan_for(old @tubes, old @books.credit - price) }
 
+  claim if old @is_locked { fails :locked }
   claim if fails { identical(@books, old @books) and @tubes == old @tubes }
   claim if fails { Mechanism.push never called }
 
   // No credit is left behind.
-  claim if succeeds { @phase is :paying(_) or @books.credit == 0 }
+  claim if succeeds { @is_paying_all() }
   claim never uses Mechanism.push except [CoinBox.push]
 
   @check_ready()
@@ -52,7 +53,9 @@ pub fn CoinBox.sell(edit self, price: Amount) fails Refusal uses Journal, Mechan
 
 // Starts to pay back the credit. Whatever the tubes can't pay becomes a debt.
 pub fn CoinBox.refund(edit self) fails Refusal uses Journal, Mechanism {
-  claim if succeeds { @phase is :paying(_) or @books.credit == 0 }
+  claim fails == (old @is_locked or old @phase is not :idle)
+  claim if fails { identical(self, old self) and Mechanism.push never called }
+  claim if succeeds { @is_paying_all() }
   claim never uses Mechanism.push except [CoinBox.push]
 
   @check_ready()
@@ -66,6 +69,7 @@ fn CoinBox.check_ready(self) fails Refusal {
 
 fn CoinBox.pay_next_coin(edit self) {
   proved require @phase is :idle
+  claim @tubes == old @tubes and @is_paying_all()
 
   _ = @planner.plan(@tubes, @books.credit)
   @pay_from_plan()
@@ -93,6 +97,11 @@ fn CoinBox.push(edit self, tube: Size) {
 
 fn CoinBox.watch_tubes(edit self, tube: Size) {
   require tube < @tubes.size
+  claim if old @phase == :paying(tube) {
+    @books.change == old @books.change + @tubes[tube].value and @is_paying_all()
+  } else {
+    @books == old @books and @phase == old @phase
+  }
 
   value = @tubes[tube].value
   if @phase != :paying(tube) {
@@ -118,4 +127,9 @@ fn CoinBox.give_up_on_tube(edit self, tube: Size) {
 // The planner's latest plan pays exactly this amount, with coins that are in tubes that work.
 spec fn CoinBox.has_plan_for(self, stock: [Tube], amount: Int) -> Bool {
   change.can_give(stock, @planner.shares) and change.worth(@planner.shares) == amount
+}
+
+// A payout goes on for as long as there's credit.
+spec fn CoinBox.is_paying_all(self) -> Bool {
+  @phase is :paying(_) or (@phase is :idle and @books.credit == 0)
 }
