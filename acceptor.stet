@@ -4,7 +4,13 @@ part of coinbox
 
 fn CoinBox.watch_coils(edit self, sample: Sample) {
   claim @books == old @books and @tubes == old @tubes
-  claim @phase == old @phase or (old @phase is :idle and @phase is :admitting(_, _))
+  claim if @phase == old @phase {
+    @phase_ticks_left == old @phase_ticks_left
+  } else {
+    @has_just_admitted(old self)
+  }
+
+  claim if max(sample.front, sample.rear) >= @settings.threshold { not @is_gate_open }
 
   match @scanner.feed(sample) {
     some(:coin(coin)) => @decide(coin)
@@ -17,6 +23,14 @@ fn CoinBox.watch_coils(edit self, sample: Sample) {
 
 fn CoinBox.decide(edit self, coin: trace.Coin) {
   claim before Mechanism.set_gate(_) { (old @currency).match_count(coin.features) == 1 }
+  claim before Mechanism.set_gate(_) { (old self).should_admit(coin) }
+  claim if (old self).should_admit(coin) {
+    @has_just_admitted(old self) and @phase is :admitting(features, _) and features == coin.features
+  } else {
+    @phase == old @phase
+      and @phase_ticks_left == old @phase_ticks_left
+      and @approach_ticks_left == @settings.approach_ticks
+  }
 
   value = match @currency.recognize(coin.features) {
     :one(only) => only
@@ -27,8 +41,8 @@ fn CoinBox.decide(edit self, coin: trace.Coin) {
   if @reason_to_reject(coin) is some(reason) { return @turn_away(value, reason) }
 
   Mechanism.set_gate(true)
-  @is_gate_open = true
   @begin(:admitting(coin.features, value), @settings.passage_ticks)
+  @is_gate_open = true
 }
 
 fn CoinBox.reason_to_reject(self, coin: trace.Coin) -> Rejection? {
@@ -92,6 +106,8 @@ fn CoinBox.take_coin(edit self, value: Value) {
 
 // The sorter rests on the cashbox, to keep stray coins out of the tubes.
 fn CoinBox.finish_sorting(edit self) {
+  proved require @phase is :sorting
+
   Mechanism.set_sorter(:cashbox)
   @phase = :idle
 }
@@ -105,4 +121,23 @@ fn CoinBox.give_up_on_coin(edit self, value: Value) {
 fn CoinBox.shut_gate(edit self) {
   if @is_gate_open { Mechanism.set_gate(false) }
   @is_gate_open = false
+}
+
+// The coin is known, nothing is in its way, and the gate will have opened by the time it gets
+// there. The last line compares distances at the coin's speed, with nothing rounded.
+spec fn CoinBox.should_admit(self, coin: trace.Coin) -> Bool {
+  @currency.match_count(coin.features) == 1
+    and @phase is :idle
+    and not @is_locked
+    and @approach_ticks_left == 0
+    and @exit.seen.is_empty()
+    and (coin.rear_ticks + @settings.gate_ticks) * @settings.coil_gap
+      <= coin.gap_ticks * @settings.gate_distance
+}
+
+spec fn CoinBox.has_just_admitted(self, before: CoinBox) -> Bool {
+  before.phase is :idle
+    and @phase is :admitting(_, _)
+    and @is_gate_open
+    and @phase_ticks_left == @settings.passage_ticks
 }

@@ -59,8 +59,15 @@ pub type CoinBox {
   // Until this runs out, a coin that was turned away may still be in front of the gate.
   approach_ticks_left: u32 = 0,
 }
-  claim @planner.is_for(@tubes)
+  claim @planner.is_for(@tubes) and @scanner.threshold == @settings.threshold
+  claim every method { @settings == old @settings and @currency == old @currency }
   claim @allows(@phase)
+  // The gate is open only while a coin is due. The field is what the gate was last told.
+  claim if @is_gate_open { @phase is :admitting(_, _) }
+  claim every method {
+    @is_gate_open == gate_after(old @is_gate_open, Mechanism.set_gate.calls)
+  }
+  claim every method except [tick, watch_coils, decide] { Mechanism.set_gate(true) never called }
   // Each account has its own way in, and whatever changes the books reports it.
   claim every method except [tick, watch_exit, take_coin] { @books.accepted == old @books.accepted }
   claim every method except [sell] { @books.sales == old @books.sales }
@@ -109,6 +116,17 @@ pub fn CoinBox.tick(edit self, reading: Reading) uses Journal, Mechanism {
   claim if old @is_locked { @books.accepted == old @books.accepted }
   claim if is_pulled { Journal.record(:pulled_back) called }
 
+  // The gate is shut while anything is over the coils, and no coin is due for longer than it may
+  // take.
+  claim if max(reading.coils.front, reading.coils.rear) >= @settings.threshold { not @is_gate_open }
+  claim if @phase is :admitting(_, _) {
+    if old @phase is :idle {
+      @is_gate_open and @phase_ticks_left == @settings.passage_ticks - 1
+    } else {
+      @phase == old @phase and @phase_ticks_left == old @phase_ticks_left - 1
+    }
+  }
+
   // Change counts as paid only when it's seen to fall, and a payout leaves no credit behind.
   claim if old @phase is :paying(tube) and reading.fallen_from == tube {
     @books.change == old @books.change + @tubes[tube].value
@@ -126,7 +144,7 @@ pub fn CoinBox.tick(edit self, reading: Reading) uses Journal, Mechanism {
 }
 
 fn CoinBox.begin(edit self, phase: Phase, ticks: Ticks) {
-  proved require @allows(phase)
+  proved require @allows(phase) and not @is_gate_open
 
   @phase = phase
   @phase_ticks_left = ticks

@@ -59,3 +59,8 @@ pub data Settings {
   // The longest that a coin takes to fall after a push. After that, its tube counts as jammed.
   payout_ticks: Ticks,
 }
+
+// Whether the gate has been told to be open, after these calls.
+spec fn gate_after(was_open: Bool, calls: [CallOf<Mechanism.set_gate>]) -> Bool {
+  if calls.last() is some(call) { call.args.is_open } else { was_open }
+}

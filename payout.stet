@@ -118,6 +118,8 @@ fn CoinBox.watch_tubes(edit self, tube: Size) {
 
 // The tube isn't pushed again, since that could free two coins.
 fn CoinBox.give_up_on_tube(edit self, tube: Size) {
+  proved require @phase == :paying(tube)
+
   @phase = :idle
   @tubes[tube].is_jammed = true
   @books.post(:jammed(tube))

@@ -34,11 +34,12 @@ type Stage = waiting | covered | passed | covered_again | passed_again
 type Pulse { stage: Stage = :waiting, start: u32 = 0, end: u32 = 0, peak: u16 = 0, area: Int = 0 }
 
 pub type Scanner {
-  threshold: Threshold,
+  pub readonly threshold: Threshold,
   age: u32 = 0,
   front: Pulse = Pulse {},
   rear: Pulse = Pulse {},
 }
+  claim if @age == 0 { @front.stage is :waiting and @rear.stage is :waiting }
 
 pub fn Scanner.new(threshold: Threshold) -> Scanner { Scanner { threshold } }
 
@@ -47,6 +48,11 @@ pub fn Scanner.is_busy(self) -> Bool { @age > 0 }
 
 // Takes one tick's sample, and returns a trace on the tick that both coils are uncovered again.
 pub fn Scanner.feed(edit self, sample: Sample) -> Trace? {
+  // Whatever covers a coil starts a trace, and every trace that ends is returned.
+  claim if max(sample.front, sample.rear) >= @threshold { @is_busy() }
+  claim if max(sample.front, sample.rear) < @threshold / 2 { not @is_busy() }
+  claim (result is not none) == ((old self).is_busy() and not @is_busy())
+  claim @threshold == old @threshold
   claim never allocates
 
   if @age == 0 and max(sample.front, sample.rear) < @threshold { return none }
