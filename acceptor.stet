@@ -10,7 +10,7 @@ fn CoinBox.watch_coils(edit self, sample: Sample) {
     @has_just_admitted(old self)
   }
 
-  claim if max(sample.front, sample.rear) >= @settings.threshold { not @is_gate_open }
+  claim @has_seen(sample) and not (@scanner.is_busy() and @is_gate_open)
 
   match @scanner.feed(sample) {
     some(:coin(coin)) => @decide(coin)
@@ -24,6 +24,15 @@ fn CoinBox.watch_coils(edit self, sample: Sample) {
 fn CoinBox.decide(edit self, coin: trace.Coin) {
   claim before Mechanism.set_gate(_) { (old @currency).match_count(coin.features) == 1 }
   claim before Mechanism.set_gate(_) { (old self).should_admit(coin) }
+  claim before Journal.record(event) {
+    event is :returned(worth, _)
+      and if worth is some(known) {
+        (old @currency).matches_only(coin.features, known)
+      } else {
+        (old @currency).match_count(coin.features) != 1
+      }
+  }
+
   claim if (old self).should_admit(coin) {
     @has_just_admitted(old self) and @phase is :admitting(features, _) and features == coin.features
   } else {
@@ -67,6 +76,7 @@ fn CoinBox.turn_away(edit self, value: Value?, reason: Rejection) {
 fn CoinBox.watch_exit(edit self, beams: Beams) {
   spec is_pulled = (old @exit).sees_pull(beams)
   claim @is_locked == (old @is_locked or is_pulled)
+  claim @reports_admitted_coin(old @phase)
   claim if is_pulled { Journal.record(:pulled_back) called }
   claim if old @phase is :admitting(_, value) and (old @exit).confirms(beams) {
     @books.accepted == old @books.accepted + value and @phase is :sorting
@@ -92,6 +102,8 @@ fn CoinBox.watch_exit(edit self, beams: Beams) {
 }
 
 fn CoinBox.take_coin(edit self, value: Value) {
+  proved require @phase is :admitting(_, due) and due == value
+
   @shut_gate()
   @begin(:sorting, @settings.sorter_ticks)
   if @tubes.find_where(tube => tube.has_room_for(value)) is some(at) {
@@ -113,6 +125,8 @@ fn CoinBox.finish_sorting(edit self) {
 }
 
 fn CoinBox.give_up_on_coin(edit self, value: Value) {
+  proved require @phase is :admitting(_, due) and due == value
+
   @shut_gate()
   @phase = :idle
   @books.post(:unconfirmed(value))
@@ -140,4 +154,33 @@ spec fn CoinBox.has_just_admitted(self, before: CoinBox) -> Bool {
     and @phase is :admitting(_, _)
     and @is_gate_open
     and @phase_ticks_left == @settings.passage_ticks
+}
+
+// A trace begins when either coil is covered, and is over when both are clearly uncovered.
+spec fn CoinBox.has_seen(self, sample: Sample) -> Bool {
+  level = max(sample.front, sample.rear)
+  if @scanner.is_busy() { level >= @settings.threshold / 2 } else { level < @settings.threshold }
+}
+
+// Each coin that was due, or has just left the coils, is now either due or in one of these reports.
+spec fn CoinBox.answers_each_coin(
+  self,
+  before: CoinBox,
+  reports: [CallOf<Journal.record>],
+) -> Bool {
+  Int(before.phase is :admitting(_, _)) + Int(before.scanner.is_busy() and not @scanner.is_busy())
+    == Int(@phase is :admitting(_, _)) + reports.count(call => is_answer(call.args.event))
+}
+
+spec fn is_answer(event: Event) -> Bool {
+  event is :credited(_) | :returned(_, _) | :unconfirmed(_)
+}
+
+// A coin that's no longer due is never said to have come back, since the box can't be sure of that.
+spec fn CoinBox.reports_admitted_coin(self, before: Phase) -> Bool {
+  if before is :admitting(_, value) and @phase != before {
+    Journal.record(:credited(value)) called or Journal.record(:unconfirmed(value)) called
+  } else {
+    true
+  }
 }

@@ -73,6 +73,10 @@ pub type CoinBox {
   claim every method except [sell] { @books.sales == old @books.sales }
   claim every method except [tick, watch_tubes, repay] { @books.change == old @books.change }
   claim every method { is_reported(old @books, @books, Journal.record.calls) }
+  // Whatever leaves the coils gets one report. These three helpers each do only part of that.
+  claim every method except [decide, turn_away, begin] {
+    @answers_each_coin(old self, Journal.record.calls)
+  }
   // Only a tick locks the box, and only `unlock` unlocks it. Meanwhile it admits and sells nothing.
   claim every method except [tick, watch_exit, unlock] { @is_locked == old @is_locked }
   claim every method {
@@ -118,7 +122,7 @@ pub fn CoinBox.tick(edit self, reading: Reading) uses Journal, Mechanism {
 
   // The gate is shut while anything is over the coils, and no coin is due for longer than it may
   // take.
-  claim if max(reading.coils.front, reading.coils.rear) >= @settings.threshold { not @is_gate_open }
+  claim @has_seen(reading.coils) and not (@scanner.is_busy() and @is_gate_open)
   claim if @phase is :admitting(_, _) {
     if old @phase is :idle {
       @is_gate_open and @phase_ticks_left == @settings.passage_ticks - 1
@@ -126,6 +130,8 @@ pub fn CoinBox.tick(edit self, reading: Reading) uses Journal, Mechanism {
       @phase == old @phase and @phase_ticks_left == old @phase_ticks_left - 1
     }
   }
+
+  claim @reports_admitted_coin(old @phase)
 
   // Change counts as paid only when it's seen to fall, and a payout leaves no credit behind.
   claim if old @phase is :paying(tube) and reading.fallen_from == tube {
@@ -139,6 +145,7 @@ pub fn CoinBox.tick(edit self, reading: Reading) uses Journal, Mechanism {
 
   @watch_exit(reading.beams)
   @watch_coils(reading.coils)
+  prove @is_gate_open == gate_after(old @is_gate_open, Mechanism.set_gate.calls)
   if reading.fallen_from is some(tube) { @watch_tubes(tube) }
   @count_down()
 }
@@ -151,6 +158,7 @@ fn CoinBox.begin(edit self, phase: Phase, ticks: Ticks) {
 }
 
 fn CoinBox.count_down(edit self) {
+  claim @reports_admitted_coin(old @phase)
   claim if old @phase is :paying(_) {
     @is_paying_all()
   } else {
