@@ -3,7 +3,7 @@
 part of coinbox
 
 fn CoinBox.watch_coils(edit self, sample: Sample) {
-  claim @books == old @books and @tubes == old @tubes
+  claim @books == old @books and @tubes == old @tubes and @route == old @route
   claim if @phase == old @phase {
     @phase_ticks_left == old @phase_ticks_left
   } else {
@@ -79,10 +79,16 @@ fn CoinBox.watch_exit(edit self, beams: Beams) {
   claim @reports_admitted_coin(old @phase)
   claim if is_pulled { Journal.record(:pulled_back) called }
   claim if old @phase is :admitting(_, value) and (old @exit).confirms(beams) {
-    @books.accepted == old @books.accepted + value and @phase is :sorting
+    @books.accepted == old @books.accepted + value
+      and @phase is :sorting
+      and @phase_ticks_left == @settings.sorter_ticks
+      and @has_stored(value, old self)
   } else {
     @books == old @books
       and @tubes == old @tubes
+      and @cashbox == old @cashbox
+      and @route == old @route
+      and @phase_ticks_left == old @phase_ticks_left
       and @phase == if old @phase is :admitting(_, _) and is_pulled { :idle } else { old @phase }
   }
 
@@ -103,11 +109,13 @@ fn CoinBox.watch_exit(edit self, beams: Beams) {
 
 fn CoinBox.take_coin(edit self, value: Value) {
   proved require @phase is :admitting(_, due) and due == value
+  claim @has_stored(value, old self)
 
   @shut_gate()
   @begin(:sorting, @settings.sorter_ticks)
   if @tubes.find_where(tube => tube.has_room_for(value)) is some(at) {
     Mechanism.set_sorter(:tube(at))
+    @route = proof_only(:tube(at))
     @tubes[at].count += 1
   } else {
     @cashbox += value
@@ -121,6 +129,7 @@ fn CoinBox.finish_sorting(edit self) {
   proved require @phase is :sorting
 
   Mechanism.set_sorter(:cashbox)
+  @route = proof_only(:cashbox)
   @phase = :idle
 }
 
@@ -183,4 +192,29 @@ spec fn CoinBox.reports_admitted_coin(self, before: Phase) -> Bool {
   } else {
     true
   }
+}
+
+// The coin is counted in the one place that the sorter leads to.
+spec fn CoinBox.has_stored(self, value: Int, before: CoinBox) -> Bool {
+  is_first_choice(@route, before.tubes, value)
+    and @cashbox == before.cashbox + (if @route is :cashbox { value } else { 0 })
+    and @tubes.size == before.tubes.size
+    and every at, tube in before.tubes {
+      @tubes[at].count == tube.count + Int(@route == :tube(at))
+        and @tubes[at].is_jammed == tube.is_jammed
+    }
+}
+
+// The route is to the first tube that can take the coin, or to the cashbox if none can.
+spec fn is_first_choice(route: Route, tubes: [Tube], value: Int) -> Bool {
+  match route {
+    :tube(at) => at < tubes.size
+      and can_take(tubes[at], value)
+      and every i in 0..at { not can_take(tubes[i], value) }
+    :cashbox => every tube in tubes { not can_take(tube, value) }
+  }
+}
+
+spec fn can_take(tube: Tube, value: Int) -> Bool {
+  tube.value == value and tube.count < tube.capacity and not tube.is_jammed
 }

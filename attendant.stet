@@ -17,6 +17,14 @@ ServiceError is Shown {
 // Records that a tube has been cleared of any jam, and now holds `count` coins.
 pub fn CoinBox.restock(edit self, tube: Size, count: Size) fails ServiceError {
   require tube < @tubes.size
+  spec was = old @tubes[tube]
+  claim fails == (old @phase is not :idle or count > was.capacity)
+  claim @tubes
+    == if fails {
+      old @tubes
+    } else {
+      (old @tubes).with_item_at(tube, Tube { ..was, count: u8(count), is_jammed: false })
+    }
 
   if @is_busy() { fail :busy }
   if count > @tubes[tube].capacity { fail :over_capacity }
@@ -26,12 +34,22 @@ pub fn CoinBox.restock(edit self, tube: Size, count: Size) fails ServiceError {
 
 // Records that the cashbox has been emptied, and returns what it should have held.
 pub fn CoinBox.empty_cashbox(edit self) -> Amount fails ServiceError {
+  claim if old @phase is :idle {
+    succeeds and result == old @cashbox and @cashbox == 0
+  } else {
+    fails and @cashbox == old @cashbox
+  }
+
   if @is_busy() { fail :busy }
   replace(edit @cashbox, 0)
 }
 
 // Records that this much of the debts has been paid by hand.
 pub fn CoinBox.repay(edit self, amount: Amount) fails ServiceError uses Journal {
+  claim fails == (amount > old @books.debts)
+  claim @books.debts == old @books.debts - if succeeds { amount } else { 0 }
+  claim @books.credit == old @books.credit
+
   if amount > @books.debts { fail :more_than_owed }
   @books.post(:repaid(amount))
 }

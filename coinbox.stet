@@ -53,6 +53,7 @@ pub type CoinBox {
   exit: exit_sensor.ExitSensor,
   planner: change.Planner,
   is_gate_open: Bool = false,
+  route: ProofOnly<Route> = proof_only(:cashbox),
   phase: Phase = :idle,
   phase_ticks_left: u32 = 0,
 
@@ -68,6 +69,16 @@ pub type CoinBox {
     @is_gate_open == gate_after(old @is_gate_open, Mechanism.set_gate.calls)
   }
   claim every method except [tick, watch_coils, decide] { Mechanism.set_gate(true) never called }
+  // The sorter leads to the cashbox, except for a coin that got credit.
+  claim @route is :cashbox or @phase is :sorting
+  claim every method {
+    @route == route_after(old @route, Mechanism.set_sorter.calls)
+  }
+  // The stock changes only when a coin moves, or the attendant says so.
+  claim every pub method except [tick, restock] { @tubes == old @tubes }
+  claim every method except [tick, watch_exit, take_coin, empty_cashbox] {
+    @cashbox == old @cashbox
+  }
   // Each account has its own way in, and whatever changes the books reports it.
   claim every method except [tick, watch_exit, take_coin] { @books.accepted == old @books.accepted }
   claim every method except [sell] { @books.sales == old @books.sales }
@@ -133,11 +144,41 @@ pub fn CoinBox.tick(edit self, reading: Reading) uses Journal, Mechanism {
 
   claim @reports_admitted_coin(old @phase)
 
+  // A credited coin is counted where the sorter sends it, and nowhere else. One that falls is taken
+  // off its tube.
+  spec gain = if old @phase is :admitting(_, value) and (old @exit).confirms(reading.beams) {
+    Int(value)
+  } else {
+    0
+  }
+
+  claim if gain > 0 {
+    is_first_choice(@route, old @tubes, gain)
+  } else {
+    @route == old @route or old @phase_ticks_left == 0
+  }
+
+  claim @cashbox == old @cashbox + if @route is :cashbox { gain } else { 0 }
+  claim @tubes.size == old @tubes.size and every at, tube in old @tubes {
+    @tubes[at].count
+      == max(0, tube.count + Int(gain > 0 and @route == :tube(at)) - Int(reading.fallen_from == at))
+  }
+
+  // A tube is given up on just when its coin hasn't fallen in time.
+  claim every at, tube in old @tubes {
+    @tubes[at].is_jammed
+      == (tube.is_jammed or ((old self).is_overdue(at) and reading.fallen_from != at))
+  }
+
   // Change counts as paid only when it's seen to fall, and a payout leaves no credit behind.
   claim if old @phase is :paying(tube) and reading.fallen_from == tube {
     @books.change == old @books.change + @tubes[tube].value
   } else {
     @books.change == old @books.change
+  }
+
+  claim if reading.fallen_from is some(tube) and old @phase != :paying(tube) {
+    Journal.record(:spilled(@tubes[tube].value)) called
   }
 
   claim if old @phase is :paying(_) { @is_paying_all() }
@@ -146,25 +187,29 @@ pub fn CoinBox.tick(edit self, reading: Reading) uses Journal, Mechanism {
   @watch_exit(reading.beams)
   @watch_coils(reading.coils)
   prove @is_gate_open == gate_after(old @is_gate_open, Mechanism.set_gate.calls)
+  prove @route == route_after(old @route, Mechanism.set_sorter.calls)
   if reading.fallen_from is some(tube) { @watch_tubes(tube) }
   @count_down()
 }
 
 fn CoinBox.begin(edit self, phase: Phase, ticks: Ticks) {
-  proved require @allows(phase) and not @is_gate_open
+  proved require @allows(phase) and not @is_gate_open and @route is :cashbox
 
   @phase = phase
   @phase_ticks_left = ticks
 }
 
 fn CoinBox.count_down(edit self) {
+  claim @route == old @route or old @phase_ticks_left == 0
+  claim @tubes.size == old @tubes.size and every at, tube in old @tubes {
+    @tubes[at] == Tube { ..tube, is_jammed: tube.is_jammed or (old self).is_overdue(at) }
+  }
+
   claim @reports_admitted_coin(old @phase)
   claim if old @phase is :paying(_) {
     @is_paying_all()
   } else {
-    @books == old @books
-      and @tubes == old @tubes
-      and @phase == if old @phase_ticks_left == 0 { :idle } else { old @phase }
+    @books == old @books and @phase == if old @phase_ticks_left == 0 { :idle } else { old @phase }
   }
 
   if @approach_ticks_left > 0 { @approach_ticks_left -= 1 }

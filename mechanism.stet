@@ -64,3 +64,8 @@ pub data Settings {
 spec fn gate_after(was_open: Bool, calls: [CallOf<Mechanism.set_gate>]) -> Bool {
   if calls.last() is some(call) { call.args.is_open } else { was_open }
 }
+
+// Where the sorter has been told to lead, after these calls.
+spec fn route_after(was: Route, calls: [CallOf<Mechanism.set_sorter>]) -> Route {
+  if calls.last() is some(call) { call.args.route } else { was }
+}

@@ -100,7 +100,20 @@ fn CoinBox.watch_tubes(edit self, tube: Size) {
   claim if old @phase == :paying(tube) {
     @books.change == old @books.change + @tubes[tube].value and @is_paying_all()
   } else {
-    @books == old @books and @phase == old @phase
+    @books == old @books
+      and @phase == old @phase
+      and @phase_ticks_left == old @phase_ticks_left
+      and Journal.record(:spilled(@tubes[tube].value)) called
+  }
+
+  claim if old @phase == :paying(tube) and @phase is :paying(_) {
+    @phase_ticks_left == @settings.payout_ticks
+  }
+
+  claim @route == old @route
+  claim @tubes.size == old @tubes.size and every at, each in old @tubes {
+    @tubes[at].count == max(0, each.count - Int(at == tube))
+      and @tubes[at].is_jammed == each.is_jammed
   }
 
   value = @tubes[tube].value
@@ -134,4 +147,9 @@ spec fn CoinBox.has_plan_for(self, stock: [Tube], amount: Int) -> Bool {
 // A payout goes on for as long as there's credit.
 spec fn CoinBox.is_paying_all(self) -> Bool {
   @phase is :paying(_) or (@phase is :idle and @books.credit == 0)
+}
+
+// This is the last tick on which the tube's coin could fall in time.
+spec fn CoinBox.is_overdue(self, tube: Int) -> Bool {
+  @phase is :paying(pushed) and pushed == tube and @phase_ticks_left == 0
 }
