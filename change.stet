@@ -4,6 +4,8 @@
 // planner first finds every amount that the tubes can make, 64 amounts at a time, in a table that's
 // allocated once.
 
+part proofs/change
+
 import ./currency { Value }
 
 // A number of the currency's smallest unit.
@@ -35,6 +37,7 @@ pub type Planner {
   claim every i in 0..@order.size {
     every j in 0..i { @order[i] != @order[j] }
   }
+  claim every row in @rows { row.size > 0 }
 
 // The planner is only for tubes of these values and capacities.
 pub fn Planner.new(tubes: [Tube]) -> Planner {
@@ -105,6 +108,7 @@ fn Tube.usable(self) -> Int {
 // Fills the table as far as `wanted` units, and returns the most units up to that which can be
 // made.
 fn Planner.fill_rows(edit self, tubes: [Tube], wanted: Int) -> Int {
+  proved require wanted >= 0
   claim result <= wanted
 
   limit = min(wanted, @rows[0].size * 64 - 1)
@@ -127,13 +131,32 @@ fn Planner.fill_rows(edit self, tubes: [Tube], wanted: Int) -> Int {
 
 // Sets each amount that's in `without`, plus from 0 to `count` coins of `step` units.
 fn fill_row(edit row: [u64], without: [u64], step: Int, count: Int) {
+  proved require step > 0 and count >= 0
+  claim every amount in 0..row.size * 64 {
+    is_set(row, amount) == reaches(without, step, count, amount)
+  }
+
   row.copy_from(without)
 
   // Any number of coins is a sum of some of the batches 1, 2, 4 and so on, and what's left over.
   var left = count, batch = 1
   while left > 0 {
+    invariant 0 <= left <= count and (left == 0 or batch == count - left + 1)
+    invariant every amount in 0..row.size * 64 {
+      is_set(row, amount) == reaches(without, step, count - left, amount)
+    }
+
     batch = min(batch, left)
     or_shifted(edit row, batch * step)
+    prove every amount in 0..row.size * 64 {
+      is_set(row, amount) == reaches(without, step, count - left + batch, amount)
+    } by {
+      batch_adds_coins(without, step, count - left, batch, amount)
+      if amount < batch * step {
+        spare_coins(without, step, -1, count - left, amount - batch * step)
+      }
+    }
+
     left -= batch
     batch *= 2
   }
@@ -142,9 +165,21 @@ fn fill_row(edit row: [u64], without: [u64], step: Int, count: Int) {
 // This is `row |= row << distance`. It goes downward, so that it only reads words it hasn't
 // changed.
 fn or_shifted(edit row: [u64], distance: Int) {
+  proved require distance >= 0
+  claim every amount in 0..row.size * 64 {
+    is_set(row, amount) == (is_set(old row, amount) or is_set(old row, amount - distance))
+  } by {
+    shift_adds_distance(old row, row, distance, amount)
+  }
+
   words = distance / 64
   bits = distance % 64
   for at in reverse words + 1..row.size {
+    invariant every i in 0..min(at, row.size) { row[i] == (old row)[i] }
+    invariant every i in at..row.size {
+      row[i] == ((old row)[i] | shifted_word(old row, distance, i))
+    }
+
     // The carry is shifted in two steps, since a shift by 64 isn't allowed.
     row[at] |= (row[at - words] <<% bits) | ((row[at - words - 1] >> 1) >> (63 - bits))
   }
@@ -156,15 +191,27 @@ fn has_bit(row: [u64], at: Int) -> Bool { ((row[at / 64] >> (at % 64)) & 1) == 1
 
 // Returns the position of the highest bit up to `limit` that's set. Bit 0 always is.
 fn highest_bit(row: [u64], limit: Int) -> Int {
-  claim result <= limit
+  proved require 0 <= limit
+  claim result <= limit and is_set(row, result)
+  claim every amount in result + 1..limit + 1 { not is_set(row, amount) }
 
   var at = limit / 64
   var word = row[at] & (u64.max_value() >> (63 - limit % 64))
+  proof bits_of_mask(row[at], limit % 64)
   while word == 0 {
+    invariant 0 <= at <= limit / 64
+    invariant every bit in 0..64 {
+      word_has(word, bit) == (at * 64 + bit <= limit and word_has(row[at], bit))
+    }
+
+    invariant every amount in at * 64 + 64..limit + 1 { not is_set(row, amount) }
+
+    proof top_bit(word)
     at -= 1
     word = row[at]
   }
 
+  proof top_bit(word)
   at * 64 + word.bit_width() - 1
 }
 
