@@ -37,21 +37,36 @@ pub type Planner {
   claim every i in 0..@order.size {
     every j in 0..i { @order[i] != @order[j] }
   }
-  claim every row in @rows { row.size > 0 }
+  claim is_permutation(@order.map(at => Int(at)), range_list(0, @shares.size))
+  claim @order.size == @shares.size and every at in @order { at < @shares.size }
+  claim every share in @shares { share.value % @unit == 0 }
+  claim @rows.size == @order.size + 1
+    and every row in @rows { row.size > 0 and row.size == @rows[0].size }
+  claim every at in 1..@rows[0].size { @rows[@order.size][at] == 0 }
 
 // The planner is only for tubes of these values and capacities.
 pub fn Planner.new(tubes: [Tube]) -> Planner {
   claim result.is_for(tubes)
 
   var divisor = 0, most = 0
-  for tube in tubes {
+  for at, tube in tubes {
+    invariant every i in 0..at { divisor > 0 and tubes[i].value % divisor == 0 }
+    invariant most == worth_when_full(tubes[..at])
+
+    prove every i in 0..at { tubes[i].value % divisor.gcd(tube.value) == 0 } by {
+      divides_too(tubes[i].value, divisor, divisor.gcd(tube.value))
+    }
+
     divisor = divisor.gcd(tube.value)
     most += Int(tube.value) * tube.capacity
   }
 
   unit = if tubes.is_empty() { 1 } else { Value(divisor) }
   var order = List.filled_by(tubes.size, at => Size(at))
+  spec positions = order
+  prove positions.map(at => Int(at)) == range_list(0, tubes.size)
   order.sort_by(at => -Int(tubes[at].value))
+  proof permutation_map(order, positions, at => Int(at))
 
   Planner {
     shares: tubes.map(tube => Share { value: tube.value, count: 0 }),
@@ -67,9 +82,16 @@ pub fn Planner.plan(edit self, tubes: [Tube], amount: Amount) -> Amount {
   proved require @is_for(tubes)
   claim @is_for(tubes)
   claim result <= amount and result == worth(@shares) and can_give(tubes, @shares)
+  claim cannot_beat(tubes, amount, result)
   claim never allocates
 
   best = @fill_rows(tubes, amount / @unit) * @unit
+  prove every coins: List<Share> {
+    if can_give(tubes, coins) and worth(coins) <= amount { worth(coins) <= best }
+  } by {
+    table_misses_nothing(self, tubes, coins, amount)
+  }
+
   for edit share in @shares { share.count = 0 }
 
   var left = best
@@ -80,9 +102,24 @@ pub fn Planner.plan(edit self, tubes: [Tube], amount: Amount) -> Amount {
       @order[later] >= @shares.size or @shares[@order[later]].count == 0
     }
 
+    // The tubes that are still to come can make what's left.
+    invariant left % @unit == 0 and left <= best and is_set(@rows[row], left / @unit)
+
     value = tubes[at].value
+    spec step = value / @unit
     var count = min(tubes[at].usable(), left / value)
-    while count > 0 and not has_bit(@rows[row + 1], (left - count * value) / @unit) { count -= 1 }
+    prove reaches(@rows[row + 1], step, spare(tubes[at]), left / @unit)
+    proof in_units(left, value, count + 1, @unit)
+    proof spare_coins(@rows[row + 1], step, count, spare(tubes[at]), left / @unit)
+    while count > 0 and not has_bit(@rows[row + 1], (left - count * value) / @unit) {
+      invariant 0 <= count <= min(spare(tubes[at]), left / value)
+      invariant reaches(@rows[row + 1], step, count, left / @unit)
+
+      proof in_units(left, value, count, @unit)
+      count -= 1
+    }
+
+    proof in_units(left, value, count, @unit)
     @shares[at].count = u8(count)
     left -= count * value
   }
@@ -108,14 +145,21 @@ fn Tube.usable(self) -> Int {
 // Fills the table as far as `wanted` units, and returns the most units up to that which can be
 // made.
 fn Planner.fill_rows(edit self, tubes: [Tube], wanted: Int) -> Int {
-  proved require wanted >= 0
-  claim result <= wanted
+  proved require wanted >= 0 and @is_for(tubes)
+  claim @rows[0].size == old @rows[0].size and @is_filled(tubes, @limit_for(wanted), 0)
+  claim result <= @limit_for(wanted) and is_set(@rows[0], result)
+  claim every amount in result + 1..@limit_for(wanted) + 1 { not is_set(@rows[0], amount) }
 
   limit = min(wanted, @rows[0].size * 64 - 1)
   words = limit / 64 + 1
   @rows[@order.size][0] = 1
 
   for row in reverse 0..@order.size {
+    invariant @rows.size == old @rows.size
+      and every each in @rows { each.size == old @rows[0].size }
+    invariant every at in 1..@rows[0].size { @rows[@order.size][at] == 0 }
+    invariant @is_filled(tubes, limit, row)
+
     tube = tubes[@order[row]]
     step = Int(tube.value / @unit)
     fill_row(
@@ -124,6 +168,13 @@ fn Planner.fill_rows(edit self, tubes: [Tube], wanted: Int) -> Int {
       step,
       min(tube.usable(), limit / step),
     )
+    prove every amount in 0..limit + 1 {
+      is_set(@rows[row], amount) == reaches(@rows[row + 1], step, spare(tube), amount)
+    } by {
+      prove is_set(@rows[row], amount) == is_set(@rows[row][..words], amount)
+      only_low_words(@rows[row + 1], words, step, min(spare(tube), limit / step), amount)
+      spare_coins(@rows[row + 1], step, min(spare(tube), limit / step), spare(tube), amount)
+    }
   }
 
   highest_bit(@rows[0], limit)
@@ -216,8 +267,12 @@ fn highest_bit(row: [u64], limit: Int) -> Int {
 }
 
 pub spec fn Planner.is_for(self, tubes: [Tube]) -> Bool {
-  @shares.size == tubes.size and every at, share in @shares { share.value == tubes[at].value }
+  @shares.size == tubes.size
+    and every at, share in @shares { share.value == tubes[at].value }
+    and worth_when_full(tubes) / @unit < @rows[0].size * 64
 }
+
+spec fn worth_when_full(tubes: [Tube]) -> Int { tubes.sum(tube => tube.value * tube.capacity) }
 
 pub spec fn worth(shares: [Share]) -> Int { shares.sum(share => share.value * share.count) }
 
@@ -227,5 +282,12 @@ pub spec fn can_give(tubes: [Tube], shares: [Share]) -> Bool {
     share.value == tubes[at].value
       and share.count <= tubes[at].count
       and (share.count == 0 or not tubes[at].is_jammed)
+  }
+}
+
+// No choice of coins from the tubes pays more of the amount than `paid`, without going over it.
+pub spec fn cannot_beat(tubes: [Tube], amount: Int, paid: Int) -> Bool {
+  every coins: List<Share> {
+    if can_give(tubes, coins) and worth(coins) <= amount { worth(coins) <= paid }
   }
 }

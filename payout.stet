@@ -79,6 +79,7 @@ fn CoinBox.pay_from_plan(edit self) {
   proved require @phase is :idle
   proved require change.can_give(@tubes, @planner.shares)
   proved require change.worth(@planner.shares) <= @books.credit
+  claim @tubes == old @tubes and @is_paying_all()
 
   if @planner.first_tube() is some(tube) {
     @push(tube)

@@ -105,3 +105,119 @@ proof fn top_bit(word: u64) {
     if word_has(word, at) { at < word.bit_width() }
   } by bits
 }
+
+spec fn spare(tube: Tube) -> Int {
+  if tube.is_jammed { 0 } else { tube.count }
+}
+
+// The most units that the table is filled for.
+spec fn Planner.limit_for(self, wanted: Int) -> Int { min(wanted, @rows[0].size * 64 - 1) }
+
+// From row `from` on, each row adds one tube's coins to the next, and the last has only 0.
+spec fn Planner.is_filled(self, tubes: [Tube], limit: Int, from: Int) -> Bool {
+  0 <= from
+    and tubes.size == @order.size
+    and (every amount in 0..limit + 1 { is_set(@rows[@order.size], amount) == (amount == 0) })
+    and every row in from..@order.size {
+      adds_tube(@rows[row], @rows[row + 1], tubes[@order[row]], @unit, limit)
+    }
+}
+
+spec fn adds_tube(row: [u64], without: [u64], tube: Tube, unit: Value, limit: Int) -> Bool {
+  every amount in 0..limit + 1 {
+    is_set(row, amount) == reaches(without, tube.value / unit, spare(tube), amount)
+  }
+}
+
+proof fn only_low_words(without: [u64], words: Int, step: Int, count: Int, amount: Int) {
+  require 0 <= words <= without.size and amount < words * 64 and step > 0
+  decreases max(count + 1, 0)
+  claim reaches(without[..words], step, count, amount) == reaches(without, step, count, amount)
+
+  if count >= 0 { only_low_words(without, words, step, count - 1, amount) }
+}
+
+proof fn divides_too(value: Int, divisor: Int, factor: Int) {
+  require value >= 0
+    and divisor > 0
+    and factor > 0
+    and value % divisor == 0
+    and divisor % factor == 0
+  claim value % factor == 0
+
+  division_is_unique(value, factor, (value / divisor) * (divisor / factor), 0)
+}
+
+proof fn in_units(amount: Int, value: Int, count: Int, unit: Int) {
+  require amount >= 0 and value > 0 and unit > 0 and amount % unit == 0 and value % unit == 0
+
+  spec rest = amount / unit - count * (value / unit)
+  claim value / unit > 0
+    and (rest >= 0) == (count <= amount / value)
+    and amount - count * value == rest * unit
+  claim if rest >= 0 {
+    (amount - count * value) / unit == rest and (amount - count * value) % unit == 0
+  }
+
+  prove amount - count * value == rest * unit
+  quotient_bound(amount, value, count)
+  if rest >= 0 { division_is_unique(amount - count * value, unit, rest, 0) }
+}
+
+// Whatever coins the tubes can give, the first row has their worth.
+proof fn table_misses_nothing(planner: Planner, tubes: [Tube], coins: [Share], amount: Int) {
+  spec limit = planner.limit_for(amount / planner.unit)
+  spec units = worth(coins) / planner.unit
+
+  require planner.is_for(tubes) and planner.is_filled(tubes, limit, 0)
+  require can_give(tubes, coins) and worth(coins) <= amount
+
+  claim units * planner.unit == worth(coins) and units <= limit and is_set(planner.rows[0], units)
+
+  prove 0 <= worth(coins) <= worth_when_full(tubes)
+  prove units <= limit
+  worth_in_any_order(coins, planner.order)
+  row_misses_nothing(planner, tubes, coins, limit, 0)
+}
+
+spec fn worth_at(coins: [Share], at: Int) -> Int {
+  claim result >= 0
+
+  if 0 <= at < coins.size { coins[at].value * coins[at].count } else { 0 }
+}
+
+proof fn worth_in_any_order(coins: [Share], order: [Size]) {
+  require is_permutation(order.map(at => Int(at)), range_list(0, coins.size))
+  claim order.sum(at => worth_at(coins, at)) == worth(coins)
+
+  permutation_sum(order.map(at => Int(at)), range_list(0, coins.size), at => worth_at(coins, at))
+  prove range_list(0, coins.size).sum(at => worth_at(coins, at)) == worth(coins)
+}
+
+proof fn row_misses_nothing(planner: Planner, tubes: [Tube], coins: [Share], limit: Int, row: Int) {
+  require planner.is_for(tubes) and planner.is_filled(tubes, limit, 0) and can_give(tubes, coins)
+  require 0 <= row <= planner.order.size
+
+  spec total = planner.order[row..].sum(at => worth_at(coins, at))
+
+  decreases planner.order.size - row
+
+  claim total >= 0 and total % planner.unit == 0
+  claim if total / planner.unit <= limit { is_set(planner.rows[row], total / planner.unit) }
+
+  if row < planner.order.size {
+    row_misses_nothing(planner, tubes, coins, limit, row + 1)
+    rest = planner.order[row + 1..].sum(at => worth_at(coins, at))
+    share = coins[planner.order[row]]
+    step = share.value / planner.unit
+    prove total == rest + share.value * share.count
+    division_is_unique(total, planner.unit, rest / planner.unit + share.count * step, 0)
+    reaches_grows(
+      planner.rows[row + 1],
+      step,
+      share.count,
+      spare(tubes[planner.order[row]]),
+      total / planner.unit,
+    )
+  }
+}
