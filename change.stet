@@ -83,6 +83,7 @@ pub fn Planner.plan(edit self, tubes: [Tube], amount: Amount) -> Amount {
   claim @is_for(tubes)
   claim result <= amount and result == worth(@shares) and can_give(tubes, @shares)
   claim cannot_beat(tubes, amount, result)
+  claim (result == amount) == holds_exactly(tubes, amount)
   claim never allocates
 
   best = @fill_rows(tubes, amount / @unit) * @unit
@@ -290,4 +291,8 @@ pub spec fn cannot_beat(tubes: [Tube], amount: Int, paid: Int) -> Bool {
   every coins: List<Share> {
     if can_give(tubes, coins) and worth(coins) <= amount { worth(coins) <= paid }
   }
+}
+
+pub spec fn holds_exactly(tubes: [Tube], amount: Int) -> Bool {
+  any coins: List<Share> { can_give(tubes, coins) and worth(coins) == amount }
 }

@@ -20,6 +20,8 @@ Refusal is Shown {
 
 // Whether the tubes could pay exactly this amount now. It edits only the planner's scratch space.
 pub fn CoinBox.can_pay(edit self, amount: Amount) -> Bool {
+  claim result == change.holds_exactly(@tubes, amount)
+  claim identical(self, CoinBox { ..old self, planner: @planner })
   claim if result { @has_plan_for(@tubes, amount) }
 
   @planner.plan(@tubes, amount) == amount
@@ -35,7 +37,19 @@ pub fn CoinBox.sell(edit self, price: Amount) fails Refusal uses Journal, Mechan
 
   claim if succeeds { @has_plan_for(old @tubes, old @books.credit - price) }
 
-  claim if old @is_locked { fails :locked }
+  // A sale is refused for these reasons, and for no other.
+  claim if old @is_locked {
+    fails :locked
+  } else if old @phase is not :idle {
+    fails :busy
+  } else if price > old @books.credit {
+    fails :not_enough_credit
+  } else if not change.holds_exactly(old @tubes, old @books.credit - price) {
+    fails :no_exact_change
+  } else {
+    succeeds
+  }
+
   claim if fails { identical(@books, old @books) and @tubes == old @tubes }
   claim if fails { Mechanism.push never called }
 
