@@ -3,7 +3,7 @@
 part of coinbox
 
 fn CoinBox.watch_coils(edit self, sample: Sample) {
-  claim @books == old @books and @tubes == old @tubes and @route == old @route
+  claim @books == old @books and @tubes == old @tubes
   claim if @phase == old @phase {
     @phase_ticks_left == old @phase_ticks_left
   } else {

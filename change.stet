@@ -83,6 +83,10 @@ pub fn Planner.plan(edit self, tubes: [Tube], amount: Amount) -> Amount {
   claim @is_for(tubes)
   claim result <= amount and result == worth(@shares) and can_give(tubes, @shares)
   claim cannot_beat(tubes, amount, result)
+  claim result == amount - shortfall(tubes, amount) by {
+    best_plan_leaves_shortfall(tubes, @shares, amount)
+  }
+
   claim (result == amount) == holds_exactly(tubes, amount)
   claim never allocates
 
@@ -130,8 +134,13 @@ pub fn Planner.plan(edit self, tubes: [Tube], amount: Amount) -> Amount {
 
 // Returns the tube with the largest coin in the latest plan, or none if that pays nothing.
 pub fn Planner.first_tube(self) -> Size? {
-  claim if result is some(at) { at < @shares.size and @shares[at].count > 0 }
+  claim if result is some(at) {
+    at < @shares.size and @shares[at].count > 0
+  } else {
+    worth(@shares) == 0
+  }
 
+  proof worth_in_any_order(@shares, @order)
   for at in @order {
     if @shares[at].count > 0 { return at }
   }
@@ -295,4 +304,24 @@ pub spec fn cannot_beat(tubes: [Tube], amount: Int, paid: Int) -> Bool {
 
 pub spec fn holds_exactly(tubes: [Tube], amount: Int) -> Bool {
   any coins: List<Share> { can_give(tubes, coins) and worth(coins) == amount }
+}
+
+// The least that has to be left unpaid, for the tubes to hold exactly the rest.
+pub spec fn shortfall(tubes: [Tube], amount: Int) -> Int {
+  opaque
+
+  decreases max(amount, 0)
+
+  if amount <= 0 or holds_exactly(tubes, amount) { 0 } else { 1 + shortfall(tubes, amount - 1) }
+}
+
+// The shortfall once a coin of the amount has been paid from this tube, if it has one.
+pub spec fn shortfall_after(tubes: [Tube], at: Int, amount: Int) -> Int {
+  opaque
+
+  if tubes.get(at) is some(tube) and tube.count > 0 {
+    shortfall(tubes.with_item_at(at, Tube { ..tube, count: tube.count - 1 }), amount - tube.value)
+  } else {
+    shortfall(tubes, amount)
+  }
 }

@@ -74,6 +74,9 @@ pub type CoinBox {
   claim every method {
     @route == route_after(old @route, Mechanism.set_sorter.calls)
   }
+  claim every method except [tick, watch_exit, take_coin, count_down, finish_sorting] {
+    @route == old @route
+  }
   // The stock changes only when a coin moves, or the attendant says so.
   claim every pub method except [tick, restock] { @tubes == old @tubes }
   claim every method except [tick, watch_exit, take_coin, empty_cashbox] {
@@ -83,6 +86,7 @@ pub type CoinBox {
   claim every method except [tick, watch_exit, take_coin] { @books.accepted == old @books.accepted }
   claim every method except [sell] { @books.sales == old @books.sales }
   claim every method except [tick, watch_tubes, repay] { @books.change == old @books.change }
+  claim every pub method except [tick, sell, refund, repay] { @books == old @books }
   claim every method { is_reported(old @books, @books, Journal.record.calls) }
   // Whatever leaves the coils gets one report. These three helpers each do only part of that.
   claim every method except [decide, turn_away, begin] {
@@ -92,6 +96,12 @@ pub type CoinBox {
   claim every method except [tick, watch_exit, unlock] { @is_locked == old @is_locked }
   claim every method {
     if old @is_locked { Mechanism.set_gate(true) never called }
+  }
+  // Nothing else pays from the tubes.
+  claim every pub method except [tick, sell, refund] { Mechanism.push never called }
+  // Only a tick ends a coin's movement, or counts down to that.
+  claim every pub method except [tick] {
+    old @phase is :idle or (@phase == old @phase and @phase_ticks_left == old @phase_ticks_left)
   }
   // Only a reading changes what the sensors have seen.
   claim every method except [tick, watch_exit] { identical(@exit, old @exit) }
@@ -142,6 +152,7 @@ pub fn CoinBox.tick(edit self, reading: Reading) uses Journal, Mechanism {
     }
   }
 
+  // A coin that was due is reported with its value, whether or not it passed.
   claim @reports_admitted_coin(old @phase)
 
   // A credited coin is counted where the sorter sends it, and nowhere else. One that falls is taken
@@ -181,7 +192,23 @@ pub fn CoinBox.tick(edit self, reading: Reading) uses Journal, Mechanism {
     Journal.record(:spilled(@tubes[tube].value)) called
   }
 
-  claim if old @phase is :paying(_) { @is_paying_all() }
+  claim if old @phase is :paying(_) { @is_paying_all() } else { @phase is not :paying(_) }
+
+  // A debt is only what the tubes couldn't pay. Nothing adds to it but a jam or a spill.
+  claim if old @phase is :paying(tube) and reading.fallen_from != tube {
+    if (old self).is_overdue(tube) {
+      @has_planned_since(old @books)
+    } else {
+      @books == old @books
+        and @phase == old @phase
+        and @phase_ticks_left == old @phase_ticks_left - 1
+    }
+  } else if old @phase is :paying(_) {
+    @final_debts() == (old self).final_debts()
+  } else {
+    @books.debts == old @books.debts
+  }
+
   claim never uses Mechanism.push except [CoinBox.push]
 
   @watch_exit(reading.beams)
@@ -206,8 +233,9 @@ fn CoinBox.count_down(edit self) {
   }
 
   claim @reports_admitted_coin(old @phase)
-  claim if old @phase is :paying(_) {
-    @is_paying_all()
+  claim old @phase_ticks_left == 0 or @phase_ticks_left == old @phase_ticks_left - 1
+  claim if old @phase is :paying(_) and old @phase_ticks_left == 0 {
+    @has_planned_since(old @books)
   } else {
     @books == old @books and @phase == if old @phase_ticks_left == 0 { :idle } else { old @phase }
   }

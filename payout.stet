@@ -53,8 +53,8 @@ pub fn CoinBox.sell(edit self, price: Amount) fails Refusal uses Journal, Mechan
   claim if fails { identical(@books, old @books) and @tubes == old @tubes }
   claim if fails { Mechanism.push never called }
 
-  // No credit is left behind.
-  claim if succeeds { @is_paying_all() }
+  // No credit is left behind, and none of it is set to become a debt.
+  claim if succeeds { @is_paying_all() and @final_debts() == old @books.debts }
   claim never uses Mechanism.push except [CoinBox.push]
 
   @check_ready()
@@ -69,7 +69,7 @@ pub fn CoinBox.sell(edit self, price: Amount) fails Refusal uses Journal, Mechan
 pub fn CoinBox.refund(edit self) fails Refusal uses Journal, Mechanism {
   claim fails == (old @is_locked or old @phase is not :idle)
   claim if fails { identical(self, old self) and Mechanism.push never called }
-  claim if succeeds { @is_paying_all() }
+  claim if succeeds { @has_planned_since(old @books) }
   claim never uses Mechanism.push except [CoinBox.push]
 
   @check_ready()
@@ -83,7 +83,7 @@ fn CoinBox.check_ready(self) fails Refusal {
 
 fn CoinBox.pay_next_coin(edit self) {
   proved require @phase is :idle
-  claim @tubes == old @tubes and @is_paying_all()
+  claim @tubes == old @tubes and @has_planned_since(old @books)
 
   _ = @planner.plan(@tubes, @books.credit)
   @pay_from_plan()
@@ -93,9 +93,12 @@ fn CoinBox.pay_from_plan(edit self) {
   proved require @phase is :idle
   proved require change.can_give(@tubes, @planner.shares)
   proved require change.worth(@planner.shares) <= @books.credit
-  claim @tubes == old @tubes and @is_paying_all()
+  proved require change.cannot_beat(@tubes, @books.credit, change.worth(@planner.shares))
+  claim @tubes == old @tubes and @has_planned_since(old @books)
 
+  proof change.best_plan_leaves_shortfall(@tubes, @planner.shares, @books.credit)
   if @planner.first_tube() is some(tube) {
+    proof change.paying_keeps_shortfall(@tubes, @planner.shares, @books.credit, tube)
     @push(tube)
   } else if @books.credit > 0 {
     @books.post(:owed(@books.credit))
@@ -105,6 +108,7 @@ fn CoinBox.pay_from_plan(edit self) {
 // Every push goes through here, so each one has to prove that the coin is there and is due.
 fn CoinBox.push(edit self, tube: Size) {
   proved require @phase is :idle and @allows(:paying(tube))
+  claim Mechanism.push.calls.size == 1 and Mechanism.push(tube) called and @phase == :paying(tube)
 
   Mechanism.push(tube)
   @begin(:paying(tube), @settings.payout_ticks)
@@ -113,7 +117,9 @@ fn CoinBox.push(edit self, tube: Size) {
 fn CoinBox.watch_tubes(edit self, tube: Size) {
   require tube < @tubes.size
   claim if old @phase == :paying(tube) {
-    @books.change == old @books.change + @tubes[tube].value and @is_paying_all()
+    @books.change == old @books.change + @tubes[tube].value
+      and @is_paying_all()
+      and @final_debts() == (old self).final_debts()
   } else {
     @books == old @books
       and @phase == old @phase
@@ -125,7 +131,6 @@ fn CoinBox.watch_tubes(edit self, tube: Size) {
     @phase_ticks_left == @settings.payout_ticks
   }
 
-  claim @route == old @route
   claim @tubes.size == old @tubes.size and every at, each in old @tubes {
     @tubes[at].count == max(0, each.count - Int(at == tube))
       and @tubes[at].is_jammed == each.is_jammed
@@ -147,6 +152,7 @@ fn CoinBox.watch_tubes(edit self, tube: Size) {
 // The tube isn't pushed again, since that could free two coins.
 fn CoinBox.give_up_on_tube(edit self, tube: Size) {
   proved require @phase == :paying(tube)
+  claim @has_planned_since(old @books)
 
   @phase = :idle
   @tubes[tube].is_jammed = true
@@ -167,4 +173,17 @@ spec fn CoinBox.is_paying_all(self) -> Bool {
 // This is the last tick on which the tube's coin could fall in time.
 spec fn CoinBox.is_overdue(self, tube: Int) -> Bool {
   @phase is :paying(pushed) and pushed == tube and @phase_ticks_left == 0
+}
+
+// What the debts will be when any payout is over, if no tube jams or spills.
+spec fn CoinBox.final_debts(self) -> Int {
+  @books.debts
+    + if @phase is :paying(tube) { change.shortfall_after(@tubes, tube, @books.credit) } else { 0 }
+}
+
+// Of the credit in those books, all will be paid but the least that the tubes can leave unpaid.
+spec fn CoinBox.has_planned_since(self, before: Books) -> Bool {
+  @is_paying_all()
+    and @final_debts() == before.debts + change.shortfall(@tubes, before.credit)
+    and (@phase is :idle or @phase_ticks_left == @settings.payout_ticks)
 }

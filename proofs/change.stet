@@ -221,3 +221,37 @@ proof fn row_misses_nothing(planner: Planner, tubes: [Tube], coins: [Share], lim
     )
   }
 }
+
+pub proof fn best_plan_leaves_shortfall(tubes: [Tube], plan: List<Share>, amount: Int) {
+  require can_give(tubes, plan)
+    and worth(plan) <= amount
+    and cannot_beat(tubes, amount, worth(plan))
+  require plan.size <= 1 << 48
+  decreases amount - worth(plan)
+  claim shortfall(tubes, amount) == amount - worth(plan)
+
+  if amount > worth(plan) { best_plan_leaves_shortfall(tubes, plan, amount - 1) }
+}
+
+// The box plans afresh for each coin. That loses nothing, since the rest of a best plan is one too.
+pub proof fn paying_keeps_shortfall(tubes: [Tube], plan: List<Share>, amount: Int, at: Size) {
+  require can_give(tubes, plan)
+    and worth(plan) <= amount
+    and cannot_beat(tubes, amount, worth(plan))
+  require at < plan.size <= 1 << 48 and plan[at].count > 0
+  claim shortfall_after(tubes, at, amount) == shortfall(tubes, amount)
+
+  fewer = tubes.with_item_at(at, Tube { ..tubes[at], count: tubes[at].count - 1 })
+  left = amount - tubes[at].value
+  rest = plan.with_item_at(at, Share { ..plan[at], count: plan[at].count - 1 })
+  prove worth(rest) == worth(plan) - tubes[at].value
+  prove every coins: List<Share> {
+    if can_give(fewer, coins) and worth(coins) <= left { worth(coins) <= worth(rest) }
+  } by {
+    more = coins.with_item_at(at, Share { ..coins[at], count: coins[at].count + 1 })
+    prove can_give(tubes, more) and worth(more) == worth(coins) + tubes[at].value
+  }
+
+  best_plan_leaves_shortfall(tubes, plan, amount)
+  best_plan_leaves_shortfall(fewer, rest, left)
+}

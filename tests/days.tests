@@ -1,10 +1,10 @@
 // Generated days at the print station, in which visitors, jams and the attendant overlap. What the
 // box says is compared with where the simulated coins really are.
 
-import coinbox { Event, Tube }
+import coinbox { Event }
 import random
 import coinbox/simulator { Piece }
-import ./rig { Rig, tube }
+import ./rig { Rig, payable, tube }
 
 type Position = Size where it < 4
 type Coins = Size where it <= 4
@@ -24,17 +24,6 @@ type Day { rig: Rig, inserted: List<Piece> = [], events: List<Event> = [] }
 
 fn Day.new(seed: Int) -> Day {
   Day { rig: Rig.new([tube(5, 3, 4), tube(50, 0, 4), tube(2, 4, 4), tube(20, 2, 4)], seed) }
-}
-
-// Every amount that the tubes can pay, by trying each number of coins from each.
-fn payable(tubes: [Tube]) -> List<Int> {
-  var sums: List<Int> = [0]
-  for each in tubes {
-    if each.is_jammed { continue }
-    sums = sums.flat_map(sum => List.filled_by(Int(each.count) + 1, n => sum + n * each.value))
-  }
-
-  sums
 }
 
 fn Day.sell(edit self, price: Price) {

@@ -66,3 +66,14 @@ pub fn paid_with(pieces: [Piece], tubes: [Tube]) -> Rig {
   _ = rig.events()
   rig
 }
+
+// Every amount that the tubes can pay, by trying each number of coins from each.
+pub fn payable(tubes: [Tube]) -> List<Int> {
+  var sums: List<Int> = [0]
+  for each in tubes {
+    if each.is_jammed { continue }
+    sums = sums.flat_map(sum => List.filled_by(Int(each.count) + 1, n => sum + n * each.value))
+  }
+
+  sums
+}
