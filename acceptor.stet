@@ -12,6 +12,10 @@ fn CoinBox.watch_coils(edit self, sample: Sample) {
 
   claim @has_seen(sample) and not (@scanner.is_busy() and @is_gate_open)
 
+  // What's judged is the coin that was measured, and each one is.
+  claim before CoinBox.decide(_, coin) { trace.Scanner.feed returned some(:coin(coin)) }
+  claim after trace.Scanner.feed(_, _) returned some(:coin(_)) { CoinBox.decide called }
+
   match @scanner.feed(sample) {
     some(:coin(coin)) => @decide(coin)
     some(:unreadable) => @turn_away(none, :unreadable)
@@ -33,6 +37,8 @@ fn CoinBox.decide(edit self, coin: trace.Coin) {
       }
   }
 
+  claim @books == old @books and @tubes == old @tubes
+  claim Journal.record.calls.count(call => is_answer(call.args.event)) == Int(@phase == old @phase)
   claim if (old self).should_admit(coin) {
     @has_just_admitted(old self) and @phase is :admitting(features, _) and features == coin.features
   } else {
@@ -80,8 +86,7 @@ fn CoinBox.watch_exit(edit self, beams: Beams) {
   claim if is_pulled { Journal.record(:pulled_back) called }
   claim if old @phase is :admitting(_, value) and (old @exit).confirms(beams) {
     @books.accepted == old @books.accepted + value
-      and @phase is :sorting
-      and @phase_ticks_left == @settings.sorter_ticks
+      and @books.debts == old @books.debts
       and @has_stored(value, old self)
   } else {
     @books == old @books
@@ -109,6 +114,7 @@ fn CoinBox.watch_exit(edit self, beams: Beams) {
 
 fn CoinBox.take_coin(edit self, value: Value) {
   proved require @phase is :admitting(_, due) and due == value
+  claim @books.accepted == old @books.accepted + value and Journal.record(:credited(value)) called
   claim @has_stored(value, old self)
 
   @shut_gate()
@@ -194,9 +200,11 @@ spec fn CoinBox.reports_admitted_coin(self, before: Phase) -> Bool {
   }
 }
 
-// The coin is counted in the one place that the sorter leads to.
+// The coin is counted in the one place that the sorter leads to, and has its full time to land.
 spec fn CoinBox.has_stored(self, value: Int, before: CoinBox) -> Bool {
-  is_first_choice(@route, before.tubes, value)
+  @phase is :sorting
+    and @phase_ticks_left == @settings.sorter_ticks
+    and is_first_choice(@route, before.tubes, value)
     and @cashbox == before.cashbox + (if @route is :cashbox { value } else { 0 })
     and @tubes.size == before.tubes.size
     and every at, tube in before.tubes {

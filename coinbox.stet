@@ -109,6 +109,10 @@ pub type CoinBox {
 
 // Each tube's count has to be the number of coins that it really holds.
 pub fn CoinBox.new(take currency: Currency, take tubes: List<Tube>, settings: Settings) -> CoinBox {
+  claim result.currency == currency and result.tubes == tubes and result.settings == settings
+  claim result.books.accepted == 0 and result.cashbox == 0
+  claim result.phase is :idle and not result.is_locked
+
   CoinBox {
     settings,
     currency,
@@ -215,7 +219,13 @@ pub fn CoinBox.tick(edit self, reading: Reading) uses Journal, Mechanism {
   @watch_coils(reading.coils)
   prove @is_gate_open == gate_after(old @is_gate_open, Mechanism.set_gate.calls)
   prove @route == route_after(old @route, Mechanism.set_sorter.calls)
+  prove is_reported(old @books, @books, Journal.record.calls)
+  prove @answers_each_coin(old self, Journal.record.calls)
   if reading.fallen_from is some(tube) { @watch_tubes(tube) }
+  prove @is_gate_open == gate_after(old @is_gate_open, Mechanism.set_gate.calls)
+  prove @route == route_after(old @route, Mechanism.set_sorter.calls)
+  prove is_reported(old @books, @books, Journal.record.calls)
+  prove @answers_each_coin(old self, Journal.record.calls)
   @count_down()
 }
 

@@ -11,6 +11,7 @@ pub data Window { low: Int, high: Int }
 pub data Denomination { value: Value, core: Window, surface: Window, width: Window, fill: Window }
 
 pub type Currency { pub readonly denominations: List<Denomination> = [] }
+  claim @denominations.all_distinct(each => each.value)
 
 pub type Match = unknown | ambiguous | one(Value)
 
@@ -43,6 +44,10 @@ pub fn Currency.has(self, value: Value) -> Bool { @denominations.any(each => eac
 
 // Adds a denomination that was learned earlier.
 pub fn Currency.add(edit self, denomination: Denomination) fails LearnError {
+  claim fails == any each in old @denominations { each.value == denomination.value }
+  claim @denominations
+    == if fails { old @denominations } else { old @denominations + [denomination] }
+
   if @has(denomination.value) { fail :already_known }
   @denominations.push(denomination)
 }
@@ -55,6 +60,14 @@ pub fn Currency.learn(
   threshold: Threshold,
   teaching: Teaching = Teaching {},
 ) fails LearnError {
+  claim if succeeds {
+    @denominations.last() is some(learned)
+      and learned.value == value
+      and @denominations == old @denominations + [learned]
+  } else {
+    self == old self
+  }
+
   if drops.size < teaching.min_drops { fail :too_few_drops }
 
   var seen = List<Features>()
