@@ -89,6 +89,8 @@ pub fn Planner.plan(edit self, tubes: [Tube], amount: Amount) -> Amount {
 
   claim (result == amount) == holds_exactly(tubes, amount)
   claim never allocates
+  claim never panics
+  claim terminates
 
   best = @fill_rows(tubes, amount / @unit) * @unit
   prove every coins: List<Share> {
@@ -159,6 +161,8 @@ fn Planner.fill_rows(edit self, tubes: [Tube], wanted: Int) -> Int {
   claim @rows[0].size == old @rows[0].size and @is_filled(tubes, @limit_for(wanted), 0)
   claim result <= @limit_for(wanted) and is_set(@rows[0], result)
   claim every amount in result + 1..@limit_for(wanted) + 1 { not is_set(@rows[0], amount) }
+  claim never panics
+  claim terminates
 
   limit = min(wanted, @rows[0].size * 64 - 1)
   words = limit / 64 + 1
@@ -168,7 +172,7 @@ fn Planner.fill_rows(edit self, tubes: [Tube], wanted: Int) -> Int {
     invariant @rows.size == old @rows.size
       and every each in @rows { each.size == old @rows[0].size }
     invariant every at in 1..@rows[0].size { @rows[@order.size][at] == 0 }
-    invariant @is_filled(tubes, limit, row)
+    invariant @is_filled(tubes, limit, row) and is_set(@rows[row], 0)
 
     tube = tubes[@order[row]]
     step = Int(tube.value / @unit)
@@ -185,6 +189,8 @@ fn Planner.fill_rows(edit self, tubes: [Tube], wanted: Int) -> Int {
       only_low_words(@rows[row + 1], words, step, min(spare(tube), limit / step), amount)
       spare_coins(@rows[row + 1], step, min(spare(tube), limit / step), spare(tube), amount)
     }
+
+    proof reaches_grows(@rows[row + 1], step, 0, spare(tube), 0)
   }
 
   highest_bit(@rows[0], limit)
@@ -192,7 +198,10 @@ fn Planner.fill_rows(edit self, tubes: [Tube], wanted: Int) -> Int {
 
 // Sets each amount that's in `without`, plus from 0 to `count` coins of `step` units.
 fn fill_row(edit row: [u64], without: [u64], step: Int, count: Int) {
-  proved require step > 0 and count >= 0
+  proved require step > 0 and 0 <= count <= 255
+  proved require without.size == row.size and count * step < row.size * 64
+  claim never panics
+  claim terminates
   claim every amount in 0..row.size * 64 {
     is_set(row, amount) == reaches(without, step, count, amount)
   }
@@ -226,7 +235,8 @@ fn fill_row(edit row: [u64], without: [u64], step: Int, count: Int) {
 // This is `row |= row << distance`. It goes downward, so that it only reads words it hasn't
 // changed.
 fn or_shifted(edit row: [u64], distance: Int) {
-  proved require distance >= 0
+  proved require 0 <= distance < row.size * 64
+  claim never panics
   claim every amount in 0..row.size * 64 {
     is_set(row, amount) == (is_set(old row, amount) or is_set(old row, amount - distance))
   } by {
@@ -252,7 +262,9 @@ fn has_bit(row: [u64], at: Int) -> Bool { ((row[at / 64] >> (at % 64)) & 1) == 1
 
 // Returns the position of the highest bit up to `limit` that's set. Bit 0 always is.
 fn highest_bit(row: [u64], limit: Int) -> Int {
-  proved require 0 <= limit
+  proved require 0 <= limit < row.size * 64 and is_set(row, 0)
+  claim never panics
+  claim terminates
   claim result <= limit and is_set(row, result)
   claim every amount in result + 1..limit + 1 { not is_set(row, amount) }
 

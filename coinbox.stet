@@ -63,6 +63,7 @@ pub type CoinBox {
   claim @planner.is_for(@tubes) and @scanner.threshold == @settings.threshold
   claim every method { @settings == old @settings and @currency == old @currency }
   claim @allows(@phase)
+  claim @cashbox <= @books.accepted
   // The gate is open only while a coin is due. The field is what the gate was last told.
   claim if @is_gate_open { @phase is :admitting(_, _) }
   claim every method {

@@ -1,6 +1,7 @@
 // This file is only here for its proofs. The package's users can't import it.
 
 import ./coinbox { CoinBox, Event, Journal, Mechanism, Reading, Route }
+import ./trace
 
 type Nothing {}
 
@@ -22,5 +23,23 @@ pub fn run_without_heap(edit box: CoinBox, reading: Reading, price: Size) {
     box.tick(reading)
     box.sell(price) catch _ {}
     box.refund() catch _ {}
+  }
+}
+
+pub type Call = tick(Reading) | sell(coinbox.Amount) | refund
+
+// No call crashes or hangs a box that's running, for as long as its takings fit in an Int.
+pub fn run_without_panic(edit box: CoinBox, call: Call) {
+  require if call is :tick(reading) and reading.fallen_from is some(tube) { tube < box.tubes.size }
+  require box.books.accepted <= Int.max_value() - u16.max_value()
+  claim never panics except [trace.Pulse.feed]
+  claim terminates
+
+  with Mechanism, Journal = (Nothing {}) {
+    match call {
+      :tick(reading) => box.tick(reading)
+      :sell(price) => box.sell(price) catch _ {}
+      :refund => box.refund() catch _ {}
+    }
   }
 }

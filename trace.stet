@@ -40,6 +40,7 @@ pub type Scanner {
   rear: Pulse = Pulse {},
 }
   claim if @age == 0 { @front.stage is :waiting and @rear.stage is :waiting }
+  claim @front.is_within(@age) and @rear.is_within(@age)
 
 pub fn Scanner.new(threshold: Threshold) -> Scanner { Scanner { threshold } }
 
@@ -54,6 +55,9 @@ pub fn Scanner.feed(edit self, sample: Sample) -> Trace? {
   claim (result is not none) == ((old self).is_busy() and not @is_busy())
   claim @threshold == old @threshold
   claim never allocates
+
+  // A pulse's area would overflow if a coil stayed covered for 2^47 ticks.
+  claim never panics except [Pulse.feed]
 
   if @age == 0 and max(sample.front, sample.rear) < @threshold { return none }
 
@@ -91,6 +95,9 @@ fn Pulse.feed(edit self, level: u16, now: u32, threshold: Threshold) {
 }
 
 fn measure(front: Pulse, rear: Pulse) -> Trace {
+  proved require if front.stage is :passed { front.is_within(front.end) }
+  claim never panics
+
   if front.stage != :passed or rear.stage != :passed { return :unreadable }
   if not (front.start < rear.start < front.end < rear.end) { return :unreadable }
 
@@ -117,4 +124,12 @@ pub fn features_of(drop: [Sample], threshold: Threshold) -> Features? {
   }
 
   if scanner.is_busy() { none } else { found }
+}
+
+// A pulse that has begun has a peak, and no more area than its ticks can have added, for as long as
+// those are counted.
+spec fn Pulse.is_within(self, age: Int) -> Bool {
+  if @stage is not :covered | :passed or age == u32.max_value() { return true }
+  until = if @stage is :covered { age } else { @end }
+  @peak > 0 and 0 <= @area <= (until - @start) * u16.max_value()
 }
