@@ -11,6 +11,7 @@ fn CoinBox.watch_coils(edit self, sample: Sample) {
   }
 
   claim @has_seen(sample) and not (@scanner.is_busy() and @is_gate_open)
+  claim @approach_ticks_left == @approach_ticks_after(old self)
 
   // What's judged is the coin that was measured, and each one is.
   claim before CoinBox.decide(_, coin) { trace.Scanner.feed returned some(:coin(coin)) }
@@ -83,6 +84,10 @@ fn CoinBox.watch_exit(edit self, beams: Beams) {
   spec is_pulled = (old @exit).sees_pull(beams)
   claim @is_locked == (old @is_locked or is_pulled)
   claim @reports_admitted_coin(old @phase)
+  claim if (old @exit).confirms(beams) and old @phase is not :admitting(_, _) {
+    Journal.record(:stray_coin) called
+  }
+
   claim if is_pulled { Journal.record(:pulled_back) called }
   claim if old @phase is :admitting(_, value) and (old @exit).confirms(beams) {
     @books.accepted == old @books.accepted + value
@@ -183,7 +188,7 @@ spec fn CoinBox.answers_each_coin(
   before: CoinBox,
   reports: [CallOf<Journal.record>],
 ) -> Bool {
-  Int(before.phase is :admitting(_, _)) + Int(before.scanner.is_busy() and not @scanner.is_busy())
+  Int(before.phase is :admitting(_, _)) + Int(@has_ended_trace(before))
     == Int(@phase is :admitting(_, _)) + reports.count(call => is_answer(call.args.event))
 }
 
@@ -225,4 +230,18 @@ spec fn is_first_choice(route: Route, tubes: [Tube], value: Int) -> Bool {
 
 spec fn can_take(tube: Tube, value: Int) -> Bool {
   tube.value == value and tube.count < tube.capacity and not tube.is_jammed
+}
+
+// The wait starts again whenever something leaves the coils and isn't admitted.
+spec fn CoinBox.approach_ticks_after(self, before: CoinBox) -> Int {
+  is_admitted = before.phase is :idle and @phase is :admitting(_, _)
+  if @has_ended_trace(before) and not is_admitted {
+    @settings.approach_ticks
+  } else {
+    before.approach_ticks_left
+  }
+}
+
+spec fn CoinBox.has_ended_trace(self, before: CoinBox) -> Bool {
+  before.scanner.is_busy() and not @scanner.is_busy()
 }

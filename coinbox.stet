@@ -70,6 +70,10 @@ pub type CoinBox {
     @is_gate_open == gate_after(old @is_gate_open, Mechanism.set_gate.calls)
   }
   claim every method except [tick, watch_coils, decide] { Mechanism.set_gate(true) never called }
+  // Nothing cuts short the wait behind a coin that was turned away.
+  claim every method except [tick, count_down, watch_coils, decide, turn_away] {
+    @approach_ticks_left == old @approach_ticks_left
+  }
   // The sorter leads to the cashbox, except for a coin that got credit.
   claim @route is :cashbox or @phase is :sorting
   claim every method {
@@ -156,6 +160,8 @@ pub fn CoinBox.tick(edit self, reading: Reading) uses Journal, Mechanism {
       @phase == old @phase and @phase_ticks_left == old @phase_ticks_left - 1
     }
   }
+
+  claim @approach_ticks_left == max(0, @approach_ticks_after(old self) - 1)
 
   // A coin that was due is reported with its value, whether or not it passed.
   claim @reports_admitted_coin(old @phase)
@@ -244,6 +250,7 @@ fn CoinBox.count_down(edit self) {
   }
 
   claim @reports_admitted_coin(old @phase)
+  claim @approach_ticks_left == max(0, old @approach_ticks_left - 1)
   claim old @phase_ticks_left == 0 or @phase_ticks_left == old @phase_ticks_left - 1
   claim if old @phase is :paying(_) and old @phase_ticks_left == 0 {
     @has_planned_since(old @books)

@@ -77,3 +77,28 @@ test "the gate stays shut if it would be one tick late" {
   probe.show_coils([(500, 0), (500, 0), (500, 500), (0, 500), (0, 500), (0, 0)])
   expect probe.outputs() == [if late > 0 { :report(:returned(5, :too_fast)) } else { :gate(true) }]
 }
+
+test "a coin that's turned away while the box is busy still crowds the next one" {
+  var probe = Probe.new([tube(5, 0)])
+  probe.roll(20)
+  probe.pass_inward()
+  probe.wait(settings.sorter_ticks - 3)
+  _ = probe.outputs()
+  probe.show_coils([(900, 0), (0, 0), (0, 0)])
+  expect probe.outputs() == [:report(:returned(none, :unreadable)), :sorter(:cashbox)]
+
+  probe.sell(20)
+  probe.box.restock(0, 1)
+  probe.roll(5)
+  expect probe.outputs() == [:report(:sold(20)), :report(:returned(5, :crowded))]
+}
+
+test "during a payout, each coin comes back as busy, and a stray is reported" {
+  var probe = Probe.new([tube(5, 0)], Settings { ..settings, payout_ticks: 99 })
+  probe.pay(5)
+  probe.refund()
+  for _ in 0..2 { probe.roll(2) }
+  probe.pass_inward()
+  expect probe.outputs()
+    == [:push(0), :report(:returned(2, :busy)), :report(:returned(2, :busy)), :report(:stray_coin)]
+}
