@@ -57,3 +57,34 @@ test "a currency can be rebuilt from its denominations" {
   for denomination in original.denominations { rebuilt.add(denomination) }
   expect rebuilt == original
 }
+
+// An ordinary drop, and one with these levels.
+fn two_drops(second: [(u16, u16)]) -> List<List<Sample>> {
+  [drop(2000), second.map(((front, rear)) => Sample { front, rear })]
+}
+
+test "a feature may vary by just the limit, which the caller can change" {
+  (teaching, lowest) =
+    each((Teaching {}, u16(1700)), (Teaching { max_spread_percent: 40 }, u16(1200)))
+  var currency = Currency.new()
+  expect currency.learn(
+    5,
+    drops(2000, step: 0) + [drop(lowest - 1)],
+    threshold,
+    teaching,
+  ) fails :drops_disagree
+  expect currency.learn(5, drops(2000, step: 0) + [drop(lowest)], threshold, teaching) succeeds
+}
+
+test "drops that differ in just their surface, their width or their fill teach nothing" {
+  few = Teaching { min_drops: 2 }
+  odd = each(
+    two_drops([(2000, 0), (2000, 900), (0, 500), (0, 0)]),
+    two_drops([(2000, 0), (2000, 500), (2000, 500), (0, 500), (0, 0)]),
+    two_drops([(2000, 0), (1000, 500), (0, 500), (0, 0)]),
+  )
+
+  var currency = Currency.new()
+  expect currency.learn(5, odd, threshold, few) fails :drops_disagree
+  expect currency.learn(5, [odd[1], odd[1]], threshold, few) succeeds
+}

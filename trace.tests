@@ -82,3 +82,62 @@ test "features match a plain calculation" (lead: Levels, both: Levels, tail: Lev
 test "whatever came before, a coin after a quiet tick is read" (before: List<Sample>) {
   expect traces(before + one_coin).last() == traces(one_coin).last()
 }
+
+// Each run of ticks for which one coil is covered, as its first tick and the one after its last.
+fn plain_pulses(levels: [u16]) -> List<(Int, Int)> {
+  var pulses = List<(Int, Int)>(), from = 0
+  while levels[from..].find_where(level => level >= 64) is some(wait) {
+    start = from + wait
+    from = start + (levels[start..].find_where(level => level < 32) else panic("it ends quiet"))
+    pulses.push((start, from))
+  }
+
+  pulses
+}
+
+// The two times of each trace's coin, or none if it's unreadable.
+fn plain_times(drop: [Sample]) -> List<(Int, Int)?> {
+  front = plain_pulses(drop.map(sample => sample.front))
+  rear = plain_pulses(drop.map(sample => sample.rear))
+  var found = List<(Int, Int)?>(), from = 0
+  for now in 0..drop.size {
+    if (front + rear).any(((start, end)) => start <= now < end) { continue }
+    fronts = front.filter(pulse => from <= pulse.0 < now)
+    rears = rear.filter(pulse => from <= pulse.0 < now)
+    if fronts is [first] and rears is [second] and first.0 < second.0 < first.1 < second.1 {
+      found.push((second.0 - first.0, second.1 - second.0))
+    } else if from < now {
+      found.push(none)
+    }
+
+    from = now + 1
+  }
+
+  found
+}
+
+fn times(drop: [Sample]) -> List<(Int, Int)?> {
+  traces(drop).map(each => if each is :coin(coin) {
+    some((Int(coin.gap_ticks), Int(coin.rear_ticks)))
+  } else {
+    none
+  })
+}
+
+// One level is just low enough to uncover a coil, one changes nothing, and one just covers it.
+test "every drop of five samples is read as a plain version reads it" {
+  levels: [u16; 3] = [31, 32, 64]
+  for code in 0..9.pow(5) {
+    drop = List.filled_by(5, at => Sample {
+      front: levels[code / 9.pow(at) % 3],
+      rear: levels[code / 9.pow(at) / 3 % 3],
+    }) + [Sample { front: 0, rear: 0 }]
+
+    expect (drop, times(drop)) == (drop, plain_times(drop))
+  }
+}
+
+test "coins that keep coming are one unreadable trace, until both coils are clear" {
+  train = samples([(900, 0), (0, 900), (900, 0), (0, 900), (900, 0), (0, 900), (900, 0), (0, 0)])
+  expect traces(train[..train.size - 1]) == [] and traces(train) == [:unreadable]
+}
