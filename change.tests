@@ -90,3 +90,20 @@ test "every amount from one awkward stock" {
     expect planner.plan(tubes, amount) == plain_best(tubes, amount)
   }
 }
+
+test "of the ways to pay the most, the plan has the most of the largest coins" {
+  tubes = stocked([(4, each(0, 2, 5)), (10, each(1, 3)), (6, each(0, 4))])
+  for amount in 0..80 {
+    var best = (0, 0, 0, 0)
+    for tens in 0..=Int(tubes[1].count) {
+      for sixes in 0..=Int(tubes[2].count) {
+        for fours in 0..=Int(tubes[0].count) {
+          way = (tens * 10 + sixes * 6 + fours * 4, tens, sixes, fours)
+          if way.0 <= amount and way > best { best = way }
+        }
+      }
+    }
+
+    expect planned(tubes, amount) == (best.0, [best.3, best.1, best.2])
+  }
+}
