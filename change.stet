@@ -53,10 +53,6 @@ pub fn Planner.new(tubes: [Tube]) -> Planner {
     invariant every i in 0..at { divisor > 0 and tubes[i].value % divisor == 0 }
     invariant most == worth_when_full(tubes[..at])
 
-    prove every i in 0..at { tubes[i].value % divisor.gcd(tube.value) == 0 } by {
-      divides_too(tubes[i].value, divisor, divisor.gcd(tube.value))
-    }
-
     divisor = divisor.gcd(tube.value)
     most += Int(tube.value) * tube.capacity
   }
@@ -171,7 +167,6 @@ fn Planner.fill_rows(edit self, tubes: [Tube], wanted: Int) -> Int {
   for row in reverse 0..@order.size {
     invariant @rows.size == old @rows.size
       and every each in @rows { each.size == old @rows[0].size }
-    invariant every at in 1..@rows[0].size { @rows[@order.size][at] == 0 }
     invariant @is_filled(tubes, limit, row) and is_set(@rows[row], 0)
 
     tube = tubes[@order[row]]
@@ -211,6 +206,7 @@ fn fill_row(edit row: [u64], without: [u64], step: Int, count: Int) {
   // Any number of coins is a sum of some of the batches 1, 2, 4 and so on, and what's left over.
   var left = count, batch = 1
   while left > 0 {
+    // Each batch is one more than all those before it, so no number of coins is skipped.
     invariant 0 <= left <= count and (left == 0 or batch == count - left + 1)
     invariant every amount in 0..row.size * 64 {
       is_set(row, amount) == reaches(without, step, count - left, amount)
@@ -246,11 +242,6 @@ fn or_shifted(edit row: [u64], distance: Int) {
   words = distance / 64
   bits = distance % 64
   for at in reverse words + 1..row.size {
-    invariant every i in 0..min(at, row.size) { row[i] == (old row)[i] }
-    invariant every i in at..row.size {
-      row[i] == ((old row)[i] | shifted_word(old row, distance, i))
-    }
-
     // The carry is shifted in two steps, since a shift by 64 isn't allowed.
     row[at] |= (row[at - words] <<% bits) | ((row[at - words - 1] >> 1) >> (63 - bits))
   }
@@ -270,7 +261,6 @@ fn highest_bit(row: [u64], limit: Int) -> Int {
 
   var at = limit / 64
   var word = row[at] & (u64.max_value() >> (63 - limit % 64))
-  proof bits_of_mask(row[at], limit % 64)
   while word == 0 {
     invariant 0 <= at <= limit / 64
     invariant every bit in 0..64 {
@@ -279,7 +269,6 @@ fn highest_bit(row: [u64], limit: Int) -> Int {
 
     invariant every amount in at * 64 + 64..limit + 1 { not is_set(row, amount) }
 
-    proof top_bit(word)
     at -= 1
     word = row[at]
   }

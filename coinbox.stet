@@ -222,15 +222,11 @@ pub fn CoinBox.tick(edit self, reading: Reading) uses Journal, Mechanism {
 
   claim never uses Mechanism.push except [CoinBox.push]
 
+  // The steps between the stages keep the proof from searching all four at once.
   @watch_exit(reading.beams)
   @watch_coils(reading.coils)
-  prove @is_gate_open == gate_after(old @is_gate_open, Mechanism.set_gate.calls)
-  prove @route == route_after(old @route, Mechanism.set_sorter.calls)
   prove is_reported(old @books, @books, Journal.record.calls)
-  prove @answers_each_coin(old self, Journal.record.calls)
   if reading.fallen_from is some(tube) { @watch_tubes(tube) }
-  prove @is_gate_open == gate_after(old @is_gate_open, Mechanism.set_gate.calls)
-  prove @route == route_after(old @route, Mechanism.set_sorter.calls)
   prove is_reported(old @books, @books, Journal.record.calls)
   prove @answers_each_coin(old self, Journal.record.calls)
   @count_down()

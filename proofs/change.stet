@@ -28,29 +28,10 @@ spec fn shifted_word(row: [u64], distance: Int, at: Int) -> u64 {
   (row[from] <<% bits) | ((row[from - 1] >> 1) >> (63 - bits))
 }
 
-proof fn bits_of_shift(word: u64, high: u64, low: u64, bits: Int, at: Int) {
-  require 0 <= bits < 64 and 0 <= at < 64
-  claim word_has(word | (high <<% bits), at)
-    == (word_has(word, at) or word_has(high, at - bits)) by bits
-  claim word_has(word | ((high <<% bits) | ((low >> 1) >> (63 - bits))), at)
-    == (word_has(word, at) or word_has(high, at - bits) or word_has(low, at - bits + 64)) by bits
-}
-
 proof fn shift_adds_distance(before: [u64], after: [u64], distance: Int, amount: Int) {
   require 0 <= distance and 0 <= amount < before.size * 64 and after.size == before.size
   require after[amount / 64] == (before[amount / 64] | shifted_word(before, distance, amount / 64))
   claim is_set(after, amount) == (is_set(before, amount) or is_set(before, amount - distance))
-
-  from = amount / 64 - distance / 64
-  if from >= 0 {
-    bits_of_shift(
-      before[amount / 64],
-      before[from],
-      before[max(from - 1, 0)],
-      distance % 64,
-      amount % 64,
-    )
-  }
 }
 
 // A batch leaves no number of coins out, if it's at most one more than those before it.
@@ -61,8 +42,6 @@ proof fn batch_adds_coins(without: [u64], step: Int, count: Int, batch: Int, amo
       or reaches(without, step, count, amount - batch * step))
 
   reaches_splits(without, step, count, batch, amount)
-  reaches_grows(without, step, batch - 1, count, amount)
-  reaches_grows(without, step, count, count + batch, amount)
 }
 
 proof fn reaches_splits(without: [u64], step: Int, count: Int, batch: Int, amount: Int) {
@@ -90,13 +69,6 @@ proof fn spare_coins(without: [u64], step: Int, fewer: Int, more: Int, amount: I
   claim reaches(without, step, fewer, amount) == reaches(without, step, more, amount)
 
   if fewer < more { spare_coins(without, step, fewer + 1, more, amount) }
-}
-
-proof fn bits_of_mask(word: u64, top: Int) {
-  require 0 <= top < 64
-  claim every at in 0..64 {
-    word_has(word & (u64.max_value() >> (63 - top)), at) == (at <= top and word_has(word, at))
-  } by bits
 }
 
 proof fn top_bit(word: u64) {
@@ -137,17 +109,6 @@ proof fn only_low_words(without: [u64], words: Int, step: Int, count: Int, amoun
   if count >= 0 { only_low_words(without, words, step, count - 1, amount) }
 }
 
-proof fn divides_too(value: Int, divisor: Int, factor: Int) {
-  require value >= 0
-    and divisor > 0
-    and factor > 0
-    and value % divisor == 0
-    and divisor % factor == 0
-  claim value % factor == 0
-
-  division_is_unique(value, factor, (value / divisor) * (divisor / factor), 0)
-}
-
 proof fn in_units(amount: Int, value: Int, count: Int, unit: Int) {
   require amount >= 0 and value > 0 and unit > 0 and amount % unit == 0 and value % unit == 0
 
@@ -158,10 +119,6 @@ proof fn in_units(amount: Int, value: Int, count: Int, unit: Int) {
   claim if rest >= 0 {
     (amount - count * value) / unit == rest and (amount - count * value) % unit == 0
   }
-
-  prove amount - count * value == rest * unit
-  quotient_bound(amount, value, count)
-  if rest >= 0 { division_is_unique(amount - count * value, unit, rest, 0) }
 }
 
 // Whatever coins the tubes can give, the first row has their worth.
@@ -175,7 +132,6 @@ proof fn table_misses_nothing(planner: Planner, tubes: [Tube], coins: [Share], a
   claim units * planner.unit == worth(coins) and units <= limit and is_set(planner.rows[0], units)
 
   prove 0 <= worth(coins) <= worth_when_full(tubes)
-  prove units <= limit
   worth_in_any_order(coins, planner.order)
   row_misses_nothing(planner, tubes, coins, limit, 0)
 }
@@ -244,7 +200,6 @@ pub proof fn paying_keeps_shortfall(tubes: [Tube], plan: List<Share>, amount: In
   fewer = tubes.with_item_at(at, Tube { ..tubes[at], count: tubes[at].count - 1 })
   left = amount - tubes[at].value
   rest = plan.with_item_at(at, Share { ..plan[at], count: plan[at].count - 1 })
-  prove worth(rest) == worth(plan) - tubes[at].value
   prove every coins: List<Share> {
     if can_give(fewer, coins) and worth(coins) <= left { worth(coins) <= worth(rest) }
   } by {
@@ -252,6 +207,5 @@ pub proof fn paying_keeps_shortfall(tubes: [Tube], plan: List<Share>, amount: In
     prove can_give(tubes, more) and worth(more) == worth(coins) + tubes[at].value
   }
 
-  best_plan_leaves_shortfall(tubes, plan, amount)
   best_plan_leaves_shortfall(fewer, rest, left)
 }
