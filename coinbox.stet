@@ -53,7 +53,7 @@ pub type CoinBox {
   exit: exit_sensor.ExitSensor,
   planner: change.Planner,
   is_gate_open: Bool = false,
-  route: ProofOnly<Route> = proof_only(:cashbox),
+  route: ProofOnly<Route> = proof_only(:cashbox),  // Where the sorter was last told to lead.
   phase: Phase = :idle,
   phase_ticks_left: u32 = 0,
 
@@ -161,6 +161,7 @@ pub fn CoinBox.tick(edit self, reading: Reading) uses Journal, Mechanism {
     }
   }
 
+  // Whatever is turned away keeps the gate shut for the whole of its way there.
   claim @approach_ticks_left == max(0, @approach_ticks_after(old self) - 1)
 
   // A coin that was due is reported with its value, whether or not it passed.
@@ -221,6 +222,7 @@ pub fn CoinBox.tick(edit self, reading: Reading) uses Journal, Mechanism {
   }
 
   claim never uses Mechanism.push except [CoinBox.push]
+  claim never uses Mechanism.set_gate except [CoinBox.decide, CoinBox.shut_gate]
 
   // The steps between the stages keep the proof from searching all four at once.
   @watch_exit(reading.beams)
