@@ -20,6 +20,7 @@
 - Anything that passes the exit sensor outward locks the box, however fast it goes, as long as two readings show its direction. The box then takes no coins and starts no sales or refunds until an attendant unlocks it. The credit stays, and a payout that has begun is finished.
 - A coin goes to the first tube of its value that has room and isn't jammed, or else to the cashbox.
 - A tube that gives no coin in time is jammed, and neither pays nor takes coins until it's restocked. The sale stands. A coin that falls after that is reported as the library's loss, and reduces neither the change nor a debt.
+- A coin that falls unasked from a working tube is the library's loss too. If a payout needed it, what the tubes then can't pay becomes a debt.
 - Debts are kept as one total, and each is reported when it arises. They're repaid by hand, never from the tubes, and then count as change, as refunds do.
 - No two denominations have the same value. Their windows may overlap, and a coin in the overlap comes back.
 - Learning is refused if a drop is unreadable, or if a feature varies among the drops by more than 15%. The caller can change that limit.

@@ -62,14 +62,23 @@ A coin's value can be up to 65,535, and a tube can hold up to 255 coins.
 bench/main.stet measured these on one x86-64 core. A tick takes about 4 ns on average. Planning change of up to 100 from six full tubes takes about 0.13 µs, and planning to pay all that they hold takes 9 µs. A plan is made for each coin that's paid, and its cost grows with the amount divided by the coins' common divisor. At the limits, with six full tubes of coins near 65,535, it takes 54 ms and needs 88 MB.
 
 ## What's proved
-These assume that your providers don't call the two ports themselves.
-- Money accepted always equals sales, change, remaining credit and recorded debts. The events that a call reports add up to what it changed in the books.
-- Credit is given exactly when an admitted coin passes the exit sensor inward. It's that coin's value, given once, and a coin is admitted only if its features match exactly one denomination. Measuring the features and learning the denominations are only tested.
-- A sale goes ahead only if the credit covers it and, by the box's counts, tubes that aren't jammed hold the exact change. A refused sale moves no money. That exact change is always found when it exists is only tested.
-- A tube is pushed only if, by the box's count, it has a coin, isn't jammed, and its coin is worth no more than the credit. Change from a tube counts as paid only when its coin is seen to fall, and a payout ends with no credit left over: what wasn't paid is a debt.
-- `tick`, `sell` and `refund` allocate no memory, unless your providers do.
+The proofs are about what the box is told by its sensors and settings, and what it tells the two ports. They can't say that the hardware obeys, or that a tube holds what the box has counted. They assume that your providers don't call the two ports themselves.
+
+- **Books.** Money accepted always equals sales, change, remaining credit and recorded debts. The events that a call reports add up to what it changed in the books.
+- **Credit.** It's given exactly when an admitted coin passes the exit sensor inward. It's that coin's value, given once, and a coin is admitted only if its features match exactly one denomination. No two denominations have the same value.
+- **The gate.** It opens for a recognized coin exactly when the box is idle and unlocked, the exit sensor is clear, anything that was turned away has had time to reach the gate, and the gate can open in time at the coin's measured speed. It's open only while that coin is due, for `passage_ticks` at most, and never while something is over the coils.
+- **Reports.** Whatever leaves the coils is reported once, as credited, returned or unconfirmed. An admitted coin that gets no credit is reported as unconfirmed, with its value. A stray, a passage outward and a coin that falls unasked are always reported too.
+- **Routing.** A credited coin is counted in just one place, which is where the sorter is told to send it: the first working tube of its value that has room, or else the cashbox. Nothing else changes those counts, except a coin that falls, `restock` and `empty_cashbox`.
+- **Sales.** A sale goes ahead exactly when the box is idle and unlocked, the credit covers the price, and some choice of coins in the working tubes makes the exact change. A refused sale moves no money.
+- **Paying.** A tube is pushed only if it has a coin, isn't jammed, and its coin is worth no more than the credit. That coin counts as paid only when it's seen to fall, and the tube counts as jammed just when it doesn't fall in time. A payout ends with no credit left over.
+- **Debts.** A sale leaves no debt unless a tube jams or spills a coin. A refund, or the rest of a payout after a jam, pays the most that any choice of coins in the working tubes could, unless there's a later jam or spill. Only the remainder is owed.
+- **Locking.** The box locks exactly when the beams show a passage that ends further out than it began, and only `unlock` unlocks it. Meanwhile it opens the gate for nothing, gives no credit, and refuses sales and refunds. A payout that has begun pays as much as it would have.
+- **Running.** `tick`, `sell` and `refund` allocate no memory, and neither hang nor panic, unless your providers do. They do panic if a reading names a tube that doesn't exist, if the takings outgrow an Int, or if a coil stays covered for centuries, which overflows its trace's sum.
 
 ## What's only tested
-- The planner pays as much as the tubes can. It's compared with a plain search.
-- The gate opens in time, fakes come back even when they're close to a good coin, and each coin lands where the box counts it. Generated days in the simulator compare the books with where the coins really are. No real hardware has been tried.
-- The driver doesn't panic. Indexes and sums are checked at run time, and naming a tube that doesn't exist panics.
+- Measuring a coin's features and speed, and telling whether its trace is readable. These are compared with plain versions.
+- The windows that learning makes, and which drops it refuses.
+- That the largest coins are paid first, which is compared with every way to pay.
+- The reason that's given for a returned coin, and that a jam is reported with its tube.
+- That moving coins end up where the commands should send them: the gate is open when a coin arrives, fakes come back even when they're close to a good coin, and each coin lands where the box counts it. Generated days in the simulator compare the books with where the coins really are. No real hardware has been tried.
+- That setting up a box, learning and the attendant's calls don't panic. Their indexes and sums are checked at run time, and restocking a tube that doesn't exist panics.
