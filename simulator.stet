@@ -115,13 +115,24 @@ pub fn Machine.is_moving(self) -> Bool { not @rolling.is_empty() or @stroke is n
 pub fn Machine.coins_in(self, tube: Size) -> Size { @stacks[tube].count }
 
 pub fn Machine.insert(edit self, piece: Piece, speed: Speed = 0.5) {
-  @rolling.push(Rolling {
+  coin = @new_coin(piece, speed)
+  @rolling.push(coin)
+}
+
+// A coin that had been stuck just behind the gate rolls on.
+pub fn Machine.loosen(edit self, piece: Piece) {
+  coin = Rolling { ..@new_coin(piece, 0.5), at: gate_at, is_past_gate: true }
+  @rolling.insert(@rolling.count(other => other.at > gate_at), coin)
+}
+
+fn Machine.new_coin(edit self, piece: Piece, speed: Speed) -> Rolling {
+  Rolling {
     piece,
     at: slot_at,
     speed: speed * 1000.0 / F64(ticks_per_second),
     core: piece.core * (0.99 + 0.02 * @rng.float()),
     surface: piece.surface * (0.99 + 0.02 * @rng.float()),
-  })
+  }
 }
 
 // The tube's next stroke will jam.

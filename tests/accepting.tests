@@ -98,6 +98,13 @@ test "a coin that never passes the exit earns nothing, even if it turns up later
   expect rig.machine.cup == [:slug]
 }
 
+test "a coin that comes loose goes to the cashbox, and isn't counted" {
+  var rig = Rig.new([tube(2, 0)])
+  rig.machine.loosen(:dot)
+  rig.settle()
+  expect rig.events() == [:stray_coin] and rig.machine.cashbox == [:dot] and rig.box.cashbox == 0
+}
+
 test "a coin that passes the wrong way earns nothing" {
   var rig = Rig.new([])
   show_quill(edit rig)
