@@ -105,6 +105,18 @@ test "a coin that comes loose goes to the cashbox, and isn't counted" {
   expect rig.events() == [:stray_coin] and rig.machine.cashbox == [:dot] and rig.box.cashbox == 0
 }
 
+test "a stray goes to the cashbox, however soon a good coin follows it" {
+  for gap in 0..2000 by 100 {
+    var rig = Rig.new([tube(20, 0)], seed: gap)
+    rig.machine.loosen(:dot)
+    while not rig.events().has(:stray_coin) { rig.run(1) }
+    rig.run(gap)
+    rig.drop(:quill, 1.5)
+    expect rig.machine.cashbox == [:dot]
+    expect rig.box.books.credit == if rig.machine.cup.has(:quill) { 0 } else { 20 }
+  }
+}
+
 test "a coin that passes the wrong way earns nothing" {
   var rig = Rig.new([])
   show_quill(edit rig)
