@@ -84,8 +84,10 @@ fn CoinBox.watch_exit(edit self, beams: Beams) {
   spec is_pulled = (old @exit).sees_pull(beams)
   claim @is_locked == (old @is_locked or is_pulled)
   claim @reports_admitted_coin(old @phase)
-  claim if (old @exit).confirms(beams) and old @phase is not :admitting(_, _) {
-    Journal.record(:stray_coin) called
+  claim if (old self).sees_stray(beams) {
+    Journal.record(:stray_coin) called and @stray_ticks_left == @settings.sorter_ticks
+  } else {
+    @stray_ticks_left == old @stray_ticks_left
   }
 
   claim if is_pulled { Journal.record(:pulled_back) called }
@@ -107,6 +109,7 @@ fn CoinBox.watch_exit(edit self, beams: Beams) {
     some(:inward) => if @phase is :admitting(_, value) {
       @take_coin(value)
     } else {
+      @stray_ticks_left = @settings.sorter_ticks
       @books.post(:stray_coin)
     }
     some(:outward) => {
@@ -174,6 +177,11 @@ spec fn CoinBox.has_just_admitted(self, before: CoinBox) -> Bool {
     and @phase is :admitting(_, _)
     and @is_gate_open
     and @phase_ticks_left == @settings.passage_ticks
+}
+
+// Something has passed inward, and no coin was due.
+spec fn CoinBox.sees_stray(self, beams: Beams) -> Bool {
+  @exit.confirms(beams) and @phase is not :admitting(_, _)
 }
 
 // A trace begins when either coil is covered, and is over when both are clearly uncovered.

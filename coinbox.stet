@@ -59,6 +59,9 @@ pub type CoinBox {
 
   // Until this runs out, a coin that was turned away may still be in front of the gate.
   approach_ticks_left: u32 = 0,
+
+  // Until this runs out, a stray may still be on its way to the sorter.
+  stray_ticks_left: u32 = 0,
 }
   claim @planner.is_for(@tubes) and @scanner.threshold == @settings.threshold
   claim every method { @settings == old @settings and @currency == old @currency }
@@ -70,9 +73,12 @@ pub type CoinBox {
     @is_gate_open == gate_after(old @is_gate_open, Mechanism.set_gate.calls)
   }
   claim every method except [tick, watch_coils, decide] { Mechanism.set_gate(true) never called }
-  // Nothing cuts short the wait behind a coin that was turned away.
+  // Nothing cuts short the wait behind a coin that was turned away, or behind a stray.
   claim every method except [tick, count_down, watch_coils, decide, turn_away] {
     @approach_ticks_left == old @approach_ticks_left
+  }
+  claim every method except [tick, count_down, watch_exit] {
+    @stray_ticks_left == old @stray_ticks_left
   }
   // The sorter leads to the cashbox, except for a coin that got credit.
   claim @route is :cashbox or @phase is :sorting
@@ -164,6 +170,12 @@ pub fn CoinBox.tick(edit self, reading: Reading) uses Journal, Mechanism {
   // Whatever is turned away keeps the gate shut for the whole of its way there.
   claim @approach_ticks_left == max(0, @approach_ticks_after(old self) - 1)
 
+  // A stray is reported, and has its full time to land.
+  spec is_stray = (old self).sees_stray(reading.beams)
+  claim if is_stray { Journal.record(:stray_coin) called }
+  claim @stray_ticks_left
+    == if is_stray { @settings.sorter_ticks - 1 } else { max(0, old @stray_ticks_left - 1) }
+
   // A coin that was due is reported with its value, whether or not it passed.
   claim @reports_admitted_coin(old @phase)
 
@@ -249,6 +261,7 @@ fn CoinBox.count_down(edit self) {
 
   claim @reports_admitted_coin(old @phase)
   claim @approach_ticks_left == max(0, old @approach_ticks_left - 1)
+  claim @stray_ticks_left == max(0, old @stray_ticks_left - 1)
   claim old @phase_ticks_left == 0 or @phase_ticks_left == old @phase_ticks_left - 1
   claim if old @phase is :paying(_) and old @phase_ticks_left == 0 {
     @has_planned_since(old @books)
@@ -257,6 +270,7 @@ fn CoinBox.count_down(edit self) {
   }
 
   if @approach_ticks_left > 0 { @approach_ticks_left -= 1 }
+  if @stray_ticks_left > 0 { @stray_ticks_left -= 1 }
   if @phase_ticks_left > 0 {
     @phase_ticks_left -= 1
     return
@@ -270,12 +284,14 @@ fn CoinBox.count_down(edit self) {
   }
 }
 
-// The coin that's being let in matches exactly one denomination, and the box isn't locked. The coin
-// that's being paid is in a tube that works, and is worth no more than the credit.
+// The coin that's being let in matches exactly one denomination, the box isn't locked, and no stray
+// is ahead of it, to land in its tube. The coin that's being paid is in a tube that works, and is
+// worth no more than the credit.
 spec fn CoinBox.allows(self, phase: Phase) -> Bool {
   match phase {
     :idle | :sorting => true
-    :admitting(coin, value) => @currency.matches_only(coin, value) and not @is_locked
+    :admitting(coin, value) =>
+      @currency.matches_only(coin, value) and not @is_locked and @stray_ticks_left == 0
     :paying(tube) => tube < @tubes.size and can_push(@tubes[tube], @books.credit)
   }
 }
