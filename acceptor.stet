@@ -64,7 +64,7 @@ fn CoinBox.decide(edit self, coin: trace.Coin) {
 fn CoinBox.reason_to_reject(self, coin: trace.Coin) -> Rejection? {
   if @is_locked { return :locked }
   if @is_busy() { return :busy }
-  if @approach_ticks_left > 0 { return :crowded }
+  if @approach_ticks_left > 0 or @stray_ticks_left > 0 { return :crowded }
   if not @exit.is_clear() { return :exit_blocked }
   if ticks_to_gate(coin, @settings) < @settings.gate_ticks { return :too_fast }
   none
@@ -167,6 +167,7 @@ spec fn CoinBox.should_admit(self, coin: trace.Coin) -> Bool {
     and @phase is :idle
     and not @is_locked
     and @approach_ticks_left == 0
+    and @stray_ticks_left == 0
     and @exit.seen.is_empty()
     and (coin.rear_ticks + @settings.gate_ticks) * @settings.coil_gap
       <= coin.gap_ticks * @settings.gate_distance

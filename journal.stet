@@ -27,7 +27,7 @@ pub type Rejection =
   | ambiguous   // It matches more than one.
   | locked
   | busy          // Another coin is on its way in or out.
-  | crowded       // Opening the gate might let in the coin before it, which was turned away.
+  | crowded       // It's too close behind a coin that was turned away, or behind a stray.
   | exit_blocked  // A beam is broken, so its passage couldn't be confirmed.
   | too_fast      // The gate couldn't open in time.
 

@@ -69,6 +69,16 @@ test "the gate stays shut until a coin that was turned away has had time to reac
   expect probe.outputs() == [if early > 0 { :report(:returned(20, :crowded)) } else { :gate(true) }]
 }
 
+test "the gate stays shut until a stray has had time to land" {
+  early = each(0, 1)
+  var probe = Probe.new([], Settings { ..settings, sorter_ticks: 20 })
+  probe.pass_inward()
+  expect probe.outputs() == [:report(:stray_coin)]
+  probe.wait(20 - 4 - early)
+  probe.roll(20)
+  expect probe.outputs() == [if early > 0 { :report(:returned(20, :crowded)) } else { :gate(true) }]
+}
+
 test "the gate stays shut if it would be one tick late" {
   late = each(0, 1)
   var probe = Probe.new([], Settings { ..settings, gate_ticks: u32(7 + late) })
