@@ -27,3 +27,27 @@ test "the gate stays shut for a coin that's faster than whole ticks make it seem
   expect glide(edit probe, track, width: 230, start: 0, speed: 24) == 15
   expect probe.outputs() == [:report(:returned(5, :too_fast))]
 }
+
+// Every speed that the coils can read, starting at every point between two ticks.
+test "the gate is never late, and opens whenever rounding leaves no doubt that it won't be" {
+  (coil_gap, gate_distance) = each((u16(20), u16(120)), (u16(17), u16(250)), (u16(30), u16(100)))
+  track = Settings { ..settings, coil_gap, gate_distance }
+  width = each(Int(coil_gap) * 2, 61)
+  doubt = 2 * gate_distance / coil_gap + 2
+
+  for speed in 1..=Int(coil_gap) {
+    for start in 0..speed {
+      var probe = Probe.new([], track)
+      ticks = glide(edit probe, track, width, start, speed)
+
+      probe = Probe.new([], Settings { ..track, gate_ticks: u32(ticks + 1) })
+      _ = glide(edit probe, track, width, start, speed)
+      expect probe.outputs() == [:report(:returned(5, :too_fast))]
+
+      if ticks <= doubt { continue }
+      probe = Probe.new([], Settings { ..track, gate_ticks: u32(ticks - doubt) })
+      _ = glide(edit probe, track, width, start, speed)
+      expect probe.outputs() == [:gate(true)]
+    }
+  }
+}
