@@ -15,7 +15,7 @@
 ## Other rules
 - A sale ends the visit: all the credit that's left is paid as change, the largest coins first. A price of 0 is allowed.
 - One coin moves at a time. While one is on its way in or out, other coins come back, and sales, refunds, restocking and emptying the cashbox are refused as busy.
-- A good coin also comes back if it's too fast for the gate, if it closely follows a stray or a coin that was turned away, or if the exit sensor is blocked. If something closely follows it, the gate shuts and it may come back too.
+- A good coin also comes back if it may be too fast for the gate, if it closely follows a stray or a coin that was turned away, or if the exit sensor is blocked. If something closely follows it, the gate shuts and it may come back too.
 - A coin that's admitted but isn't seen to pass in time earns nothing, and is reported with its value. It may have come back, or be stuck inside. If it passes later, it goes to the cashbox as a stray, and isn't counted. If it comes loose together with another coin, the sensors can't tell the two apart, and it may land in that coin's tube.
 - Anything that passes the exit sensor outward locks the box, however fast it goes, as long as two readings show its direction. The box then takes no coins and starts no sales or refunds until an attendant unlocks it. The credit stays, and a payout that has begun is finished.
 - A coin goes to the first tube of its value that has room and isn't jammed, or else to the cashbox.

@@ -70,9 +70,11 @@ fn CoinBox.reason_to_reject(self, coin: trace.Coin) -> Rejection? {
   none
 }
 
-// How long the coin's leading edge will take to reach the gate, at the speed that it had.
+// The least time that the coin's leading edge can take to reach the gate, at the speed that it had.
+// It may have reached the rear coil up to a tick before it was seen there, which would make it both
+// faster and further on.
 fn ticks_to_gate(coin: trace.Coin, settings: Settings) -> Int {
-  Int(coin.gap_ticks) * settings.gate_distance / settings.coil_gap - coin.rear_ticks
+  (Int(coin.gap_ticks) - 1) * settings.gate_distance / settings.coil_gap - coin.rear_ticks - 1
 }
 
 fn CoinBox.turn_away(edit self, value: Value?, reason: Rejection) {
@@ -161,7 +163,7 @@ fn CoinBox.shut_gate(edit self) {
 }
 
 // The coin is known, nothing is in its way, and the gate will have opened by the time it gets
-// there. The last line compares distances at the coin's speed, with nothing rounded.
+// there. The last line compares distances for the fastest coin that could have given these times.
 spec fn CoinBox.should_admit(self, coin: trace.Coin) -> Bool {
   @currency.match_count(coin.features) == 1
     and @phase is :idle
@@ -169,8 +171,8 @@ spec fn CoinBox.should_admit(self, coin: trace.Coin) -> Bool {
     and @approach_ticks_left == 0
     and @stray_ticks_left == 0
     and @exit.seen.is_empty()
-    and (coin.rear_ticks + @settings.gate_ticks) * @settings.coil_gap
-      <= coin.gap_ticks * @settings.gate_distance
+    and (coin.rear_ticks + 1 + @settings.gate_ticks) * @settings.coil_gap
+      <= (coin.gap_ticks - 1) * @settings.gate_distance
 }
 
 spec fn CoinBox.has_just_admitted(self, before: CoinBox) -> Bool {

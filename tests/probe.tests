@@ -9,9 +9,9 @@ import coinbox {
 pub const settings: Settings = Settings {
   threshold: 64,
   coil_gap: 2,
-  gate_distance: 10,
+  gate_distance: 12,
   gate_ticks: 3,
-  approach_ticks: 6,
+  approach_ticks: 7,
   passage_ticks: 9,
   sorter_ticks: 5,
   payout_ticks: 7,
@@ -69,12 +69,12 @@ pub fn Probe.show_beams(edit self, readings: [Beams]) {
   for beams in readings { @feed(Reading { beams }) }
 }
 
-// This takes four ticks, and leaves the coin three ticks from the gate.
+// This takes five ticks, and leaves the coin three ticks from the gate.
 pub fn Probe.roll(edit self, value: Value) {
-  @show_coils([(value * 100, 0), (value * 100, 500), (0, 500), (0, 0)])
+  @show_coils([(value * 100, 0), (value * 100, 0), (value * 100, 500), (0, 500), (0, 0)])
 }
 
-// Each of these takes four ticks too.
+// Each of these takes four ticks.
 pub fn Probe.pass_inward(edit self) { @show_beams([:outer, :both, :inner, :neither]) }
 pub fn Probe.pull_back(edit self) { @show_beams([:inner, :both, :outer, :neither]) }
 

@@ -64,7 +64,7 @@ test "the gate stays shut until a coin that was turned away has had time to reac
   var probe = Probe.new([])
   probe.roll(7)
   expect probe.outputs() == [:report(:returned(none, :unknown))]
-  probe.wait(settings.approach_ticks - 4 - early)
+  probe.wait(settings.approach_ticks - 5 - early)
   probe.roll(20)
   expect probe.outputs() == [if early > 0 { :report(:returned(20, :crowded)) } else { :gate(true) }]
 }
@@ -74,16 +74,16 @@ test "the gate stays shut until a stray has had time to land" {
   var probe = Probe.new([], Settings { ..settings, sorter_ticks: 20 })
   probe.pass_inward()
   expect probe.outputs() == [:report(:stray_coin)]
-  probe.wait(20 - 4 - early)
+  probe.wait(20 - 5 - early)
   probe.roll(20)
   expect probe.outputs() == [if early > 0 { :report(:returned(20, :crowded)) } else { :gate(true) }]
 }
 
 test "the gate stays shut if it would be one tick late" {
   late = each(0, 1)
-  var probe = Probe.new([], Settings { ..settings, gate_ticks: u32(7 + late) })
+  var probe = Probe.new([], Settings { ..settings, gate_ticks: u32(2 + late) })
 
-  // It crosses the gap in 2 ticks, so the gate is 10 from the rear coil, and 3 of those have gone.
+  // If it crossed the gap in just over a tick, the gate is 6 from the rear coil, and 4 have gone.
   probe.show_coils([(500, 0), (500, 0), (500, 500), (0, 500), (0, 500), (0, 0)])
   expect probe.outputs() == [if late > 0 { :report(:returned(5, :too_fast)) } else { :gate(true) }]
 }
