@@ -37,3 +37,11 @@ test "the learned currency knows fresh coins at any usual speed, and no fakes" {
     }
   }
 }
+
+test "a coin that's let go from rest is as wide as the ones that were dropped to teach it" {
+  var learned = Currency.new()
+  learned.learn(100, List.filled_by(8, seed => record_drop(:tome, 0.5, seed)), settings.threshold)
+  taught = learned.denominations[0].width
+  coin = trace.features_of(record_drop(:tome, 0.0, 8), settings.threshold) else panic("it's one")
+  expect taught.low <= coin.width <= taught.high
+}
