@@ -28,6 +28,31 @@ test "a slower coin has the same features" {
   expect features_of(slow, threshold) == its_features
 }
 
+// A coin of this width, in gaps between the coils, as it rolls with a steady acceleration. Its
+// speed goes from `first` to `last`, in gaps for each tick.
+fn rolled(width: F64, first: F64, last: F64) -> List<Sample> {
+  acceleration = (last * last - first * first) / (2.0 * (width + 1.0))
+  var drop = List<Sample>(), edge = 0.0, speed = first
+  while edge < width + 1.0 {
+    drop.push(Sample {
+      front: if edge < width { 900 } else { 0 },
+      rear: if edge < 1.0 { 0 } else { 900 },
+    })
+
+    edge += speed
+    speed += acceleration
+  }
+
+  drop + [Sample { front: 0, rear: 0 }]
+}
+
+test "a coin reads within 1% of its true width, though its speed changes threefold" {
+  width = each(1.2, 1.7, 2.3, 2.9, 4.0)
+  (first, last) = (each(0.001, 0.002, 0.003), each(0.001, 0.002, 0.003))
+  coin = features_of(rolled(width, first, last), threshold) else panic("it's one coin")
+  expect 990.0 * width <= F64(coin.width) <= 1010.0 * width
+}
+
 test "noise neither starts a trace nor splits one" {
   expect traces(samples([(63, 63), (0, 0)])) == []
   wavering = samples([(64, 0), (32, 0), (900, 64), (900, 32), (31, 900), (63, 900), (0, 31)])
