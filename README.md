@@ -52,7 +52,7 @@ demo/main.stet is a longer one, with a washer, a refused sale and a jam.
 
 ## With your own mechanism
 1. Provide the `Mechanism` port and measure its `Settings`. Both are in mechanism.stet.
-2. Record the coils while eight or more coins of one denomination roll past the shut gate, and call `currency.learn(value, drops, settings.threshold)` on a `Currency.new()`. Do that for each denomination. To skip it next time, keep `currency.denominations` and `add` them.
+2. Record the coils while eight or more coins of one denomination roll past the shut gate, from as gently to as briskly as visitors will put them in, and call `currency.learn(value, drops, settings.threshold)` on a `Currency.new()`. Do that for each denomination. To skip it next time, keep `currency.denominations` and `add` them.
 3. Provide the `Journal` port, whose events are in journal.stet. The package saves nothing itself.
 4. Call `tick` at a steady rate, such as the simulator's 10,000 times a second. One task owns the box, and makes its other calls between ticks.
 

@@ -11,7 +11,7 @@ pub data Sample { front: u16, rear: u16 }
 // should stay under a quarter of it.
 pub type Threshold = u16 where it >= 2
 
-// None of these depends on the coin's speed.
+// None of these depends on the coin's speed, though gathering speed moves `fill` a little.
 pub data Features {
   core: Int,     // The front coil's highest level.
   surface: Int,  // The rear coil's highest level.
@@ -106,8 +106,14 @@ fn measure(front: Pulse, rear: Pulse) -> Trace {
   gap_ticks = rear.start - front.start
   trailing_gap_ticks = rear.end - front.end
 
-  // Using both coils and both edges cancels most of the coin's acceleration.
-  width = 1000 * (Int(front_ticks) + rear_ticks) / (Int(gap_ticks) + trailing_gap_ticks)
+  // The width is the time over the front coil, times the speed halfway through that time. Each
+  // edge's crossing of the gap gives a speed, and `blend` is where that moment lies between the two
+  // crossings, in thousandths. This cancels any steady acceleration.
+  by_leading_edge = 1000 * Int(front_ticks) / gap_ticks
+  by_trailing_edge = 1000 * Int(front_ticks) / trailing_gap_ticks
+  blend = 1000 * Int(front_ticks - gap_ticks) / (Int(front_ticks) + rear_ticks)
+  width = by_leading_edge + (by_trailing_edge - by_leading_edge) * blend / 1000
+
   fill = front.area / front_ticks * 1000 / front.peak
   features = Features { core: front.peak, surface: rear.peak, width, fill }
   :coin(Coin { features, gap_ticks, rear_ticks })

@@ -96,10 +96,11 @@ test "features match a plain calculation" (lead: Levels, both: Levels, tail: Lev
   front = (lead + both).map(level => Int(level))
   rear = (both + tail).map(level => Int(level))
   core = front.max() else panic("it has a sample")
+  (early, late) = (1000 * front.size / lead.size, 1000 * front.size / tail.size)
   expect features_of(drop, threshold) == Features {
     core,
     surface: rear.max() else panic("it has a sample"),
-    width: 1000 * (front.size + rear.size) / (lead.size + tail.size),
+    width: early + (late - early) * (1000 * both.size / (front.size + rear.size)) / 1000,
     fill: front.sum() / front.size * 1000 / core,
   }
 }
