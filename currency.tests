@@ -88,3 +88,17 @@ test "drops that differ in just their surface, their width or their fill teach n
   expect currency.learn(5, odd, threshold, few) fails :drops_disagree
   expect currency.learn(5, [odd[1], odd[1]], threshold, few) succeeds
 }
+
+// A drop on a mechanism whose coils only reach 40, and of whose ten front levels this many are 39.
+fn faint_drop(dips: Int) -> List<Sample> {
+  List.filled_by(16, at => Sample {
+    front: if at < dips { 39 } else if at < 10 { 40 } else { 0 },
+    rear: if 5 <= at < 15 { 40 } else { 0 },
+  })
+}
+
+test "a faint coin is still known if one sample reads one lower" {
+  var currency = Currency.new()
+  currency.learn(5, List.filled(8, faint_drop(0)), 8)
+  expect currency.recognize(trace.features_of(faint_drop(1), 8) else panic("it's one")) == :one(5)
+}
