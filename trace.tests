@@ -105,6 +105,16 @@ test "features match a plain calculation" (lead: Levels, both: Levels, tail: Lev
   }
 }
 
+test "a coin's fill doesn't depend on how strong the signal is" (levels: List<u8>, gain: u8) {
+  faint = [Sample { front: 64, rear: 0 }]
+    + levels.map(level => Sample { front: max(level, 64), rear: 64 })
+    + samples([(64, 64), (0, 64), (0, 0)])
+  strong = faint.map(sample => Sample { ..sample, front: sample.front * (u16(gain) + 1) })
+
+  coin = features_of(faint, threshold) else panic("it's one coin")
+  expect features_of(strong, threshold)?.fill == coin.fill
+}
+
 test "whatever came before, a coin after a quiet tick is read" (before: List<Sample>) {
   expect traces(before + one_coin).last() == traces(one_coin).last()
 }
