@@ -114,7 +114,7 @@ fn measure(front: Pulse, rear: Pulse) -> Trace {
   blend = 1000 * Int(front_ticks - gap_ticks) / (Int(front_ticks) + rear_ticks)
   width = by_leading_edge + (by_trailing_edge - by_leading_edge) * blend / 1000
 
-  fill = front.area / front_ticks * 1000 / front.peak
+  fill = 1000 * front.area / front_ticks / front.peak
   features = Features { core: front.peak, surface: rear.peak, width, fill }
   :coin(Coin { features, gap_ticks, rear_ticks })
 }

@@ -101,7 +101,7 @@ test "features match a plain calculation" (lead: Levels, both: Levels, tail: Lev
     core,
     surface: rear.max() else panic("it has a sample"),
     width: early + (late - early) * (1000 * both.size / (front.size + rear.size)) / 1000,
-    fill: front.sum() / front.size * 1000 / core,
+    fill: 1000 * front.sum() / (front.size * core),
   }
 }
 
