@@ -76,6 +76,15 @@ test "a coin that lies on the coils for days is unreadable, and the next one is 
   expect scanner == Scanner.new(threshold)
 }
 
+test "a coil that's covered for centuries doesn't overflow its trace" {
+  var scanner = Scanner.new(threshold)
+  _ = scanner.feed(Sample { front: 900, rear: 0 })
+  scanner.age = u32.max_value()
+  scanner.front.area = Int.max_value()
+  expect scanner.feed(Sample { front: 900, rear: 0 }) is none
+  expect scanner.feed(Sample { front: 0, rear: 0 }) == :unreadable
+}
+
 test "a recorded drop has to hold one whole coin" {
   expect features_of([], threshold) is none
   expect features_of(one_coin + one_coin, threshold) is none
