@@ -32,7 +32,7 @@ pub type Call = tick(Reading) | sell(coinbox.Amount) | refund
 pub fn run_without_panic(edit box: CoinBox, call: Call) {
   require if call is :tick(reading) and reading.fallen_from is some(tube) { tube < box.tubes.size }
   require box.books.accepted <= Int.max_value() - u16.max_value()
-  claim never panics except [trace.Pulse.feed]
+  claim never panics
   claim terminates
 
   with Mechanism, Journal = (Nothing {}) {

@@ -55,9 +55,7 @@ pub fn Scanner.feed(edit self, sample: Sample) -> Trace? {
   claim (result is not none) == ((old self).is_busy() and not @is_busy())
   claim @threshold == old @threshold
   claim never allocates
-
-  // A pulse's area would overflow if a coil stayed covered for 2^47 ticks.
-  claim never panics except [Pulse.feed]
+  claim never panics
 
   if @age == 0 and max(sample.front, sample.rear) < @threshold { return none }
 
