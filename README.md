@@ -73,7 +73,7 @@ The proofs are about what the box is told by its sensors and settings, and what 
 - **Paying.** A tube is pushed only if it has a coin, isn't jammed, and its coin is worth no more than the credit. That coin counts as paid only when it's seen to fall, and the tube counts as jammed just when it doesn't fall in time. A payout ends with no credit left over.
 - **Debts.** A sale leaves no debt unless a tube jams or spills a coin. A refund, or the rest of a payout after a jam, pays the most that any choice of coins in the working tubes could, unless there's a later jam or spill. Only the remainder is owed.
 - **Locking.** The box locks exactly when the beams show a passage that ends further out than it began, and only `unlock` unlocks it. Meanwhile it opens the gate for nothing, gives no credit, and refuses sales and refunds. A payout that has begun pays as much as it would have.
-- **Running.** `tick`, `sell` and `refund` allocate no memory, and neither hang nor panic, unless your providers do. They do panic if a reading names a tube that doesn't exist, if the takings outgrow an Int, or if a coil stays covered for centuries, which overflows its trace's sum.
+- **Running.** `tick`, `sell` and `refund` allocate no memory, and neither hang nor panic, unless your providers do. They do panic if a reading names a tube that doesn't exist, or if the takings outgrow an Int.
 
 ## What's only tested
 - Measuring a coin's features and speed, and telling whether its trace is readable. These are compared with plain versions.

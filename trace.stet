@@ -28,6 +28,9 @@ pub data Coin {
 // A trace is unreadable unless something rolled over the front coil and then the rear one, once.
 pub type Trace = coin(Coin) | unreadable
 
+// Whatever has lain on the coils for this long isn't rolling, and is no longer measured.
+const stuck_age: u32 = u32.max_value()
+
 type Stage = waiting | covered | passed | covered_again | passed_again
 
 // What one coil has seen of the current trace. Times count from the trace's first tick.
@@ -59,8 +62,7 @@ pub fn Scanner.feed(edit self, sample: Sample) -> Trace? {
 
   if @age == 0 and max(sample.front, sample.rear) < @threshold { return none }
 
-  // Whatever has lain on the coils for this long isn't rolling.
-  is_stuck = @age == u32.max_value()
+  is_stuck = @age == stuck_age
   @front.feed(sample.front, @age, @threshold)
   @rear.feed(sample.rear, @age, @threshold)
   if @front.is_covered() or @rear.is_covered() {
@@ -82,7 +84,7 @@ fn Pulse.feed(edit self, level: u16, now: u32, threshold: Threshold) {
     }
     :covered => if level >= threshold / 2 {
       @peak = max(@peak, level)
-      @area += level
+      if now < stuck_age { @area += level }
     } else {
       @stage = :passed
       @end = now
@@ -133,7 +135,7 @@ pub fn features_of(drop: [Sample], threshold: Threshold) -> Features? {
 // A pulse that has begun has a peak, and no more area than its ticks can have added, for as long as
 // those are counted.
 spec fn Pulse.is_within(self, age: Int) -> Bool {
-  if @stage is not :covered | :passed or age == u32.max_value() { return true }
+  if @stage is not :covered | :passed or age == stuck_age { return true }
   until = if @stage is :covered { age } else { @end }
   @peak > 0 and 0 <= @area <= (until - @start) * u16.max_value()
 }
