@@ -26,6 +26,19 @@ test "a coin that meets an open gate passes the beams, and goes where the sorter
   expect machine.coins_in(0) == 1 and machine.cup == []
 }
 
+test "a tube that starts out jammed has a coin caught in it" {
+  var machine = Machine.new([Tube { value: 5, capacity: 9, count: 3, is_jammed: true }])
+  machine.shake(0)
+  expect machine.step().fallen_from == 0 and machine.coins_in(0) == 2
+}
+
+test "a tube that's emptied during a stroke gives no coin" {
+  var machine = Machine.new([Tube { value: 5, capacity: 9, count: 3 }])
+  with Mechanism = edit machine { Mechanism.push(0) }
+  machine.restock(0, 0)
+  expect run(edit machine, 5000).all(reading => reading.fallen_from is none)
+}
+
 test "the learned currency knows fresh coins at any usual speed, and no fakes" {
   learned = learn_currency()
   for piece in Piece.all {
