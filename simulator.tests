@@ -39,6 +39,33 @@ test "a tube that's emptied during a stroke gives no coin" {
   expect run(edit machine, 5000).all(reading => reading.fallen_from is none)
 }
 
+type Few = u8 where it <= 2
+type Handling = push | make_sticky | shake | restock(Few) | wait
+
+test "a tube gives only the coins that it holds" (
+  count: Few,
+  is_jammed: Bool,
+  steps: List<Handling>,
+) {
+  var machine = Machine.new([Tube { value: 5, capacity: 2, count, is_jammed }]), held = Int(count)
+  for step in steps {
+    match step {
+      :push => if held > 0 and not machine.is_moving() and machine.stacks[0].slide is not :jammed {
+        with Mechanism = edit machine { Mechanism.push(0) }
+      }
+      :make_sticky => machine.make_sticky(0)
+      :shake => machine.shake(0)
+      :restock(coins) => {
+        machine.restock(0, coins)
+        held = coins
+      }
+      :wait => held -= run(edit machine, 700).count(reading => reading.fallen_from == 0)
+    }
+
+    expect machine.coins_in(0) == held
+  }
+}
+
 test "the learned currency knows fresh coins at any usual speed, and no fakes" {
   learned = learn_currency()
   for piece in Piece.all {
