@@ -89,6 +89,7 @@ pub fn Machine.new(tubes: [Tube], seed: Int = 0) -> Machine {
       value: tube.value,
       capacity: tube.capacity,
       count: tube.count,
+      slide: if tube.is_jammed { :jammed } else { :free },
     }),
   }
 }
@@ -165,15 +166,20 @@ pub fn Machine.step(edit self) -> Reading {
     if @steer(at) is :rolling { at += 1 } else { _ = @rolling.remove(at) }
   }
 
-  fallen_from = @move_slide() else @stacks.find_where(stack => stack.slide is :shaken)
-  if fallen_from is some(tube) {
-    edit stack = @stacks[tube]
-    stack.slide = :free
-    stack.count -= 1
-    @paid_out.push(stack.value)
-  }
-
+  fallen_from = @release_coin()
   Reading { coils: @read_coils(), beams: @read_beams(), fallen_from }
+}
+
+// Returns the tube that a coin has just fallen from, if one has.
+fn Machine.release_coin(edit self) -> Size? {
+  tube = try (@move_slide() else @stacks.find_where(stack => stack.slide is :shaken))
+  edit stack = @stacks[tube]
+  stack.slide = :free
+  if stack.count == 0 { return none }
+
+  stack.count -= 1
+  @paid_out.push(stack.value)
+  tube
 }
 
 // Returns the tube whose stroke has just freed a coin, if one has.
