@@ -199,6 +199,15 @@ pub fn CoinBox.tick(edit self, reading: Reading) uses Journal, Mechanism {
       == max(0, tube.count + Int(gain > 0 and @route == :tube(at)) - Int(reading.fallen_from == at))
   }
 
+  // The sorter waits for a credited coin for just as long as it may take to land.
+  claim if gain > 0 {
+    @phase is :sorting and @phase_ticks_left == @settings.sorter_ticks - 1
+  } else if old @phase is :sorting and old @phase_ticks_left > 0 {
+    @phase is :sorting and @phase_ticks_left == old @phase_ticks_left - 1
+  } else {
+    @phase is not :sorting
+  }
+
   // A tube is given up on just when its coin hasn't fallen in time.
   claim every at, tube in old @tubes {
     @tubes[at].is_jammed
