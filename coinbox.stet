@@ -242,6 +242,14 @@ pub fn CoinBox.tick(edit self, reading: Reading) uses Journal, Mechanism {
     @books.debts == old @books.debts
   }
 
+  // Each coin gets one push, and only once the coin before it has fallen or been given up on.
+  claim if old @phase is :paying(tube)
+      and (reading.fallen_from == tube or (old self).is_overdue(tube)) {
+    @has_pushed_once()
+  } else {
+    Mechanism.push never called
+  }
+
   claim never uses Mechanism.push except [CoinBox.push]
   claim never uses Mechanism.set_gate except [CoinBox.decide, CoinBox.shut_gate]
 
@@ -275,7 +283,9 @@ fn CoinBox.count_down(edit self) {
   claim if old @phase is :paying(_) and old @phase_ticks_left == 0 {
     @has_planned_since(old @books)
   } else {
-    @books == old @books and @phase == if old @phase_ticks_left == 0 { :idle } else { old @phase }
+    @books == old @books
+      and @phase == if old @phase_ticks_left == 0 { :idle } else { old @phase }
+      and Mechanism.push never called
   }
 
   if @approach_ticks_left > 0 { @approach_ticks_left -= 1 }

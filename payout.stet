@@ -55,6 +55,7 @@ pub fn CoinBox.sell(edit self, price: Amount) fails Refusal uses Journal, Mechan
 
   // No credit is left behind, and none of it is set to become a debt.
   claim if succeeds { @is_paying_all() and @final_debts() == old @books.debts }
+  claim if succeeds { @has_pushed_once() }
   claim never uses Mechanism.push except [CoinBox.push]
 
   @check_ready()
@@ -120,11 +121,13 @@ fn CoinBox.watch_tubes(edit self, tube: Size) {
     @books.change == old @books.change + @tubes[tube].value
       and @is_paying_all()
       and @final_debts() == (old self).final_debts()
+      and @has_pushed_once()
   } else {
     @books == old @books
       and @phase == old @phase
       and @phase_ticks_left == old @phase_ticks_left
       and Journal.record(:spilled(@tubes[tube].value)) called
+      and Mechanism.push never called
   }
 
   claim if old @phase == :paying(tube) and @phase is :paying(_) {
@@ -186,4 +189,14 @@ spec fn CoinBox.has_planned_since(self, before: Books) -> Bool {
   @is_paying_all()
     and @final_debts() == before.debts + change.shortfall(@tubes, before.credit)
     and (@phase is :idle or @phase_ticks_left == @settings.payout_ticks)
+    and @has_pushed_once()
+}
+
+// This call pushed the tube whose coin the box is now waiting for, if there is one, and no other.
+spec fn CoinBox.has_pushed_once(self) -> Bool {
+  if @phase is :paying(tube) {
+    Mechanism.push.calls.size == 1 and Mechanism.push(tube) called
+  } else {
+    Mechanism.push never called
+  }
 }
