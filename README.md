@@ -67,7 +67,7 @@ The proofs are about what the box is told by its sensors and settings, and what 
 - **Books.** Money accepted always equals sales, change, remaining credit and recorded debts. The events that a call reports add up to what it changed in the books.
 - **Credit.** It's given exactly when an admitted coin passes the exit sensor inward. It's that coin's value, given once, and a coin is admitted only if its features match exactly one denomination. No two denominations have the same value.
 - **The gate.** It opens for a recognized coin exactly when the box is idle and unlocked, the exit sensor is clear, anything that was turned away has had time to reach the gate, any stray has had time to land, and the gate can open in time at the fastest steady speed that the coin's readings allow. It's open only while that coin is due, for `passage_ticks` at most, and never while something is over the coils.
-- **Reports.** Whatever leaves the coils is reported once, as credited, returned or unconfirmed. An admitted coin that gets no credit is reported as unconfirmed, with its value. A stray, a passage outward and a coin that falls unasked are always reported too.
+- **Reports.** Whatever leaves the coils is reported once, as credited, returned or unconfirmed. An admitted coin that gets no credit is reported as unconfirmed, with its value. A stray, a passage outward, a jam and a coin that falls unasked are reported when they happen, and never otherwise.
 - **Routing.** A credited coin is counted in just one place, which is where the sorter is told to send it: the first working tube of its value that has room, or else the cashbox. After `sorter_ticks`, the sorter goes back to the cashbox. Nothing else changes those counts, except a coin that falls, `restock` and `empty_cashbox`.
 - **Sales.** A sale goes ahead exactly when the box is idle and unlocked, the credit covers the price, and some choice of coins in the working tubes makes the exact change. A refused sale moves no money.
 - **Paying.** A tube is pushed only if it has a coin, isn't jammed, and its coin is worth no more than the credit. Each coin gets exactly one push, after the one before it has fallen or been given up on. That coin counts as paid only when it's seen to fall, and the tube counts as jammed just when it doesn't fall in time. A payout ends with no credit left over.
@@ -79,6 +79,6 @@ The proofs are about what the box is told by its sensors and settings, and what 
 - Measuring a coin's features and speed, and telling whether its trace is readable. These are compared with plain versions.
 - The windows that learning makes, and which drops it refuses.
 - That the largest coins are paid first, which is compared with every way to pay.
-- The reason that's given for a returned coin, and that a jam is reported with its tube.
+- The reason that's given for a returned coin.
 - That moving coins end up where the commands should send them: the gate is open when a coin arrives, fakes come back even when they're close to a good coin, and each coin lands where the box counts it. Generated days in the simulator compare the books with where the coins really are. No real hardware has been tried.
 - That setting up a box, learning and the attendant's calls don't panic. Their indexes and sums are checked at run time, and restocking a tube that doesn't exist panics.

@@ -208,10 +208,14 @@ pub fn CoinBox.tick(edit self, reading: Reading) uses Journal, Mechanism {
     @phase is not :sorting
   }
 
-  // A tube is given up on just when its coin hasn't fallen in time.
+  // A tube is given up on, and reported, just when its coin hasn't fallen in time.
   claim every at, tube in old @tubes {
     @tubes[at].is_jammed
       == (tube.is_jammed or ((old self).is_overdue(at) and reading.fallen_from != at))
+  }
+
+  claim if old @phase is :paying(tube) and @tubes[tube].is_jammed {
+    Journal.record(:jammed(tube)) called
   }
 
   // Change counts as paid only when it's seen to fall, and a payout leaves no credit behind.
@@ -250,6 +254,9 @@ pub fn CoinBox.tick(edit self, reading: Reading) uses Journal, Mechanism {
     Mechanism.push never called
   }
 
+  // No trouble is reported that didn't happen.
+  claim before Journal.record(event) { (old self).has_grounds_for(event, reading) }
+
   claim never uses Mechanism.push except [CoinBox.push]
   claim never uses Mechanism.set_gate except [CoinBox.decide, CoinBox.shut_gate]
 
@@ -277,6 +284,10 @@ fn CoinBox.count_down(edit self) {
   }
 
   claim @reports_admitted_coin(old @phase)
+  claim if old @phase is :paying(tube) and old @phase_ticks_left == 0 {
+    Journal.record(:jammed(tube)) called
+  }
+
   claim @approach_ticks_left == max(0, old @approach_ticks_left - 1)
   claim @stray_ticks_left == max(0, old @stray_ticks_left - 1)
   claim old @phase_ticks_left == 0 or @phase_ticks_left == old @phase_ticks_left - 1

@@ -38,3 +38,19 @@ spec fn is_reported(before: Books, after: Books, reports: [CallOf<Journal.record
     and after.change == before.change + reports.sum(call => books.paid_by(call.args.event))
     and after.debts == before.debts + reports.sum(call => books.owed_by(call.args.event))
 }
+
+// Whether a tick with this reading may make this report. The books vouch for those that move money.
+spec fn CoinBox.has_grounds_for(self, event: Event, reading: Reading) -> Bool {
+  match event {
+    :credited(_) | :paid(_) | :owed(_) => true
+    :sold(_) | :repaid(_) => false
+    :returned(value, reason) => (value is none) == (reason is :unreadable | :unknown | :ambiguous)
+    :unconfirmed(value) => @phase is :admitting(_, due) and due == value
+    :stray_coin => @sees_stray(reading.beams)
+    :pulled_back => @exit.sees_pull(reading.beams)
+    :jammed(tube) => @is_overdue(tube) and reading.fallen_from != tube
+    :spilled(value) => reading.fallen_from is some(tube)
+      and @phase != :paying(tube)
+      and @tubes.get(tube)?.value == value
+  }
+}

@@ -155,7 +155,7 @@ fn CoinBox.watch_tubes(edit self, tube: Size) {
 // The tube isn't pushed again, since that could free two coins.
 fn CoinBox.give_up_on_tube(edit self, tube: Size) {
   proved require @phase == :paying(tube)
-  claim @has_planned_since(old @books)
+  claim @has_planned_since(old @books) and Journal.record(:jammed(tube)) called
 
   @phase = :idle
   @tubes[tube].is_jammed = true
