@@ -43,7 +43,7 @@ demo/main.stet is a longer one, with a washer, a refused sale and a jam.
 
 | Call | What it does |
 |-|-|
-| `tick(reading)` | Takes one reading of the sensors, and moves the gate, the sorter and the tubes. It never waits. |
+| `tick(reading)` | Takes one reading of the sensors, and moves the gate, the sorter and the tubes. It never waits, though during a payout it plans the next coin (see Speed). |
 | `sell(price)` | Takes the price from the credit and pays the rest as change, or fails with the reason. |
 | `refund()` | Pays back the credit. What the tubes can't pay becomes a debt. |
 | `can_pay(amount)` | Says whether the tubes could pay exactly that, as for an "exact money only" sign. |
@@ -65,9 +65,9 @@ bench/main.stet measured these on one x86-64 core. A tick takes about 4 ns on av
 The proofs are about what the box is told by its sensors and settings, and what it tells the two ports. They can't say that the hardware obeys, or that a tube holds what the box has counted. They assume that your providers don't call the two ports themselves.
 
 - **Books.** Money accepted always equals sales, change, remaining credit and recorded debts. The events that a call reports add up to what it changed in the books.
-- **Credit.** It's given exactly when an admitted coin passes the exit sensor inward. It's that coin's value, given once, and a coin is admitted only if its features match exactly one denomination. No two denominations have the same value.
+- **Credit.** It's given exactly when something passes the exit sensor inward while an admitted coin is due. It's that coin's value, given once, and a coin is admitted only if its features match exactly one denomination. No two denominations have the same value. The beams can't show that what passed is that very coin, which is an open question in NOTES.md.
 - **The gate.** It opens for a recognized coin exactly when the box is idle and unlocked, the exit sensor is clear, anything that was turned away has had time to reach the gate, any stray has had time to land, and the gate can open in time at the fastest steady speed that the coin's readings allow. It's open only while that coin is due, for `passage_ticks` at most, and never while something is over the coils.
-- **Reports.** Whatever leaves the coils is reported once, as credited, returned or unconfirmed. An admitted coin that gets no credit is reported as unconfirmed, with its value. A stray, a passage outward, a jam and a coin that falls unasked are reported when they happen, and never otherwise.
+- **Reports.** Whatever leaves the coils is reported once, as credited, returned or unconfirmed. Coins that are over the coils together get one report. An admitted coin that gets no credit is reported as unconfirmed, with its value. A stray, a passage outward, a jam and a coin that falls unasked are reported when they happen, and never otherwise.
 - **Routing.** A credited coin is counted in just one place, which is where the sorter is told to send it: the first working tube of its value that has room, or else the cashbox. After `sorter_ticks`, the sorter goes back to the cashbox. Nothing else changes those counts, except a coin that falls, `restock` and `empty_cashbox`.
 - **Sales.** A sale goes ahead exactly when the box is idle and unlocked, the credit covers the price, and some choice of coins in the working tubes makes the exact change. A refused sale moves no money.
 - **Paying.** A tube is pushed only if it has a coin, isn't jammed, and its coin is worth no more than the credit. Each coin gets exactly one push, after the one before it has fallen or been given up on. That coin counts as paid only when it's seen to fall, and the tube counts as jammed just when it doesn't fall in time. A payout ends with no credit left over.
@@ -76,9 +76,9 @@ The proofs are about what the box is told by its sensors and settings, and what 
 - **Running.** `tick`, `sell` and `refund` allocate no memory, and neither hang nor panic, unless your providers do. They do panic if a reading names a tube that doesn't exist, or if the takings outgrow an Int.
 
 ## What's only tested
-- Measuring a coin's features and speed, and telling whether its trace is readable. These are compared with plain versions.
+- Measuring a coin's features and speed, and telling whether its trace is readable. These are compared with plain versions, and the width and the gate's timing with coins whose true size and position are known.
 - The windows that learning makes, and which drops it refuses.
 - That the largest coins are paid first, which is compared with every way to pay.
 - The reason that's given for a returned coin.
-- That moving coins end up where the commands should send them: the gate is open when a coin arrives, fakes come back even when they're close to a good coin, and each coin lands where the box counts it. Generated days in the simulator compare the books with where the coins really are. No real hardware has been tried.
+- That moving coins end up where the commands should send them: the gate is open when a coin arrives, fakes come back even when they're close to a good coin, each coin lands where the box counts it, and a stray isn't sent to the tube of a coin that's admitted after it. Generated days in the simulator compare the books with where the coins really are. No real hardware has been tried.
 - That setting up a box, learning and the attendant's calls don't panic. Their indexes and sums are checked at run time, and restocking a tube that doesn't exist panics.

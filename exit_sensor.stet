@@ -1,7 +1,8 @@
 // Tells which way a coin went through the exit sensor, which is behind the gate.
 //
 // The sensor is two light beams, closer together than the smallest coin is wide. A coin on its way
-// in breaks the outer one, then both, and then just the inner one.
+// in breaks the outer one, then both, and then just the inner one. The beams have to miss any hole
+// in a coin, or it may be read as two.
 
 // Which beams are broken.
 pub type Beams = neither | outer | both | inner
