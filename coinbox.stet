@@ -285,7 +285,9 @@ fn CoinBox.count_down(edit self) {
 
   claim @reports_admitted_coin(old @phase)
   claim if old @phase is :paying(tube) and old @phase_ticks_left == 0 {
-    Journal.record(:jammed(tube)) called
+    @has_pushed_once() and Journal.record(:jammed(tube)) called
+  } else {
+    Mechanism.push never called
   }
 
   claim @approach_ticks_left == max(0, old @approach_ticks_left - 1)
@@ -294,9 +296,7 @@ fn CoinBox.count_down(edit self) {
   claim if old @phase is :paying(_) and old @phase_ticks_left == 0 {
     @has_planned_since(old @books)
   } else {
-    @books == old @books
-      and @phase == if old @phase_ticks_left == 0 { :idle } else { old @phase }
-      and Mechanism.push never called
+    @books == old @books and @phase == if old @phase_ticks_left == 0 { :idle } else { old @phase }
   }
 
   if @approach_ticks_left > 0 { @approach_ticks_left -= 1 }

@@ -71,6 +71,7 @@ pub fn CoinBox.refund(edit self) fails Refusal uses Journal, Mechanism {
   claim fails == (old @is_locked or old @phase is not :idle)
   claim if fails { identical(self, old self) and Mechanism.push never called }
   claim if succeeds { @has_planned_since(old @books) }
+  claim if succeeds { @has_pushed_once() }
   claim never uses Mechanism.push except [CoinBox.push]
 
   @check_ready()
@@ -85,6 +86,7 @@ fn CoinBox.check_ready(self) fails Refusal {
 fn CoinBox.pay_next_coin(edit self) {
   proved require @phase is :idle
   claim @tubes == old @tubes and @has_planned_since(old @books)
+  claim @has_pushed_once()
 
   _ = @planner.plan(@tubes, @books.credit)
   @pay_from_plan()
@@ -96,6 +98,7 @@ fn CoinBox.pay_from_plan(edit self) {
   proved require change.worth(@planner.shares) <= @books.credit
   proved require change.cannot_beat(@tubes, @books.credit, change.worth(@planner.shares))
   claim @tubes == old @tubes and @has_planned_since(old @books)
+  claim @has_pushed_once()
 
   proof change.best_plan_leaves_shortfall(@tubes, @planner.shares, @books.credit)
   if @planner.first_tube() is some(tube) {
@@ -121,15 +124,14 @@ fn CoinBox.watch_tubes(edit self, tube: Size) {
     @books.change == old @books.change + @tubes[tube].value
       and @is_paying_all()
       and @final_debts() == (old self).final_debts()
-      and @has_pushed_once()
   } else {
     @books == old @books
       and @phase == old @phase
       and @phase_ticks_left == old @phase_ticks_left
       and Journal.record(:spilled(@tubes[tube].value)) called
-      and Mechanism.push never called
   }
 
+  claim if old @phase == :paying(tube) { @has_pushed_once() } else { Mechanism.push never called }
   claim if old @phase == :paying(tube) and @phase is :paying(_) {
     @phase_ticks_left == @settings.payout_ticks
   }
@@ -155,7 +157,8 @@ fn CoinBox.watch_tubes(edit self, tube: Size) {
 // The tube isn't pushed again, since that could free two coins.
 fn CoinBox.give_up_on_tube(edit self, tube: Size) {
   proved require @phase == :paying(tube)
-  claim @has_planned_since(old @books) and Journal.record(:jammed(tube)) called
+  claim @has_planned_since(old @books)
+  claim @has_pushed_once() and Journal.record(:jammed(tube)) called
 
   @phase = :idle
   @tubes[tube].is_jammed = true
@@ -189,7 +192,6 @@ spec fn CoinBox.has_planned_since(self, before: Books) -> Bool {
   @is_paying_all()
     and @final_debts() == before.debts + change.shortfall(@tubes, before.credit)
     and (@phase is :idle or @phase_ticks_left == @settings.payout_ticks)
-    and @has_pushed_once()
 }
 
 // This call pushed the tube whose coin the box is now waiting for, if there is one, and no other.
