@@ -2,12 +2,8 @@
 
 ## Open questions
 - **Should a stray lock the box?** The exit sensor can't tell one coin from another. If a 2 that was stuck, or held on a string, passes while a 100 is due, it earns the 100 and goes to that tube, from which it's later paid as a 100. A stray that closely follows a credited coin can land in its tube too. Today a stray is only reported. Locking, or taking that tube out of use, would protect later visitors but need an attendant. If the 100 comes back instead, there's no stray, and only another sensor could tell.
-- **Does the mechanism have a string cutter or a one-way flap?** Without one, a coin on a string can earn credit, be refunded from the tubes and then be pulled out. The box locks, but the money has gone. A pull that only one reading sees doesn't lock it, though in the simulator's mechanism that takes over 60 m/s. Locking on one reading would let a flicker of a beam stop the box.
-- **Should a coin be turned away if it couldn't be refunded?** Today it's accepted, so that exact money works when the tubes are empty. If the visitor then asks for a refund, what the tubes can't pay becomes a debt.
 - **Must the books outlast a power cut?** The spec doesn't say, and the package stores nothing. It reports each amount as it moves, so the program that imports it can keep them. But it can't give them back: a new box has no credit, no lock and an empty cashbox, and refuses to `repay` an earlier debt. `new` could take those.
-- **Should a coin that falls late or unasked during a payout count as change?** Today it's the library's loss, so a visitor can get the coin and also be paid or owed its value. Counting it would shortchange one who has already left.
 - **Should learning refuse a coin that's already known by another value?** Today it's learned, and every such coin then comes back as ambiguous. Refusing would catch that slip at once, but also rule out two real denominations that look alike.
-- **Should a reading that names a tube that doesn't exist be survived?** Today it's the caller's mistake, and `tick` panics, which can leave the gate open. It could lock the box instead.
 
 ## Rules that must always hold
 1. I get credit only for a coin that matches exactly one denomination and then passes the exit sensor going inward. I get its value, once.
@@ -22,10 +18,12 @@
 - One coin moves at a time. While one is on its way in or out, other coins come back, and sales, refunds, restocking and emptying the cashbox are refused as busy.
 - A good coin also comes back if it may be too fast for the gate, if it closely follows a stray or a coin that was turned away, or if the exit sensor is blocked. If something closely follows it, the gate shuts and it may come back too.
 - A coin that's admitted but isn't seen to pass in time earns nothing, and is reported with its value. It may have come back, or be stuck inside. If it passes later, it goes to the cashbox as a stray, and isn't counted. The first open question has what happens if another coin is moving then.
-- Anything that passes the exit sensor outward locks the box, however fast it goes, as long as two readings show its direction. The box then takes no coins and starts no sales or refunds until an attendant unlocks it. The credit stays, and a payout that has begun is finished.
+- Anything that passes the exit sensor outward locks the box, however fast it goes, as long as two readings show its direction. A pull that only one reading sees doesn't. A locked box takes no coins and starts no sales or refunds until an attendant unlocks it. The credit stays, and a payout that has begun is finished.
+- A good coin is accepted even if the tubes couldn't refund it. If the visitor then asks for a refund, what the tubes can't pay becomes a debt.
 - A coin goes to the first tube of its value that has room and isn't jammed, or else to the cashbox.
 - A tube that gives no coin in time is jammed, and neither pays nor takes coins until it's restocked. The sale stands. A coin that falls after that is reported as the library's loss, and reduces neither the change nor a debt.
 - A coin that falls unasked from a working tube is the library's loss too. If a payout needed it, what the tubes then can't pay becomes a debt.
+- A reading that names no real tube is the caller's mistake, and `tick` panics.
 - Debts are kept as one total, and each is reported when it arises. They're repaid by hand, never from the tubes, and then count as change, as refunds do.
 - No two denominations have the same value. Their windows may overlap, and a coin in the overlap comes back.
 - Learning is refused if a drop is unreadable, or if a feature varies among the drops by more than 15%. The caller can change that limit.

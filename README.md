@@ -51,6 +51,8 @@ demo/main.stet is a longer one, with a washer, a refused sale and a jam.
 | `restock(tube, count)`, `empty_cashbox()`, `repay(amount)`, `unlock()` | Record what an attendant did. |
 
 ## With your own mechanism
+**The mechanism has to have a string cutter or a one-way flap.** Without one, a coin on a string can earn credit, be refunded from the tubes and then be pulled out. The box locks only after that, and not at all for a pull that only one reading sees.
+
 1. Provide the `Mechanism` port and measure its `Settings`. Both are in mechanism.stet.
 2. Record the coils while eight or more coins of one denomination roll past the shut gate, from as gently to as briskly as visitors will put them in, and call `currency.learn(value, drops, settings.threshold)` on a `Currency.new()`. Do that for each denomination. To skip it next time, keep `currency.denominations` and `add` them.
 3. Provide the `Journal` port, whose events are in journal.stet. The package saves nothing itself.
