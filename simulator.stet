@@ -1,7 +1,9 @@
 // A simulated mechanism and an invented currency, for trying the driver without hardware.
 //
 // Distances are in millimeters from the front coil, and a tick is a tenth of a millisecond. The
-// simulator panics if the driver does what would damage a real mechanism or mix up its coins.
+// simulator panics if the driver does what would damage a real mechanism or mix up its coins. A
+// coin that comes loose can upset the sorting through no fault of the driver's, so that's let off,
+// but paying from a tube that then holds a wrong coin isn't.
 
 pub module
 
@@ -60,7 +62,7 @@ type Rolling {
   is_past_gate: Bool = false,
 }
 
-type Stack { value: Value, capacity: u8, count: Size, slide: Slide = :free }
+type Stack { value: Value, capacity: u8, count: Size, slide: Slide = :free, is_mixed: Bool = false }
 
 // A sticky slide jams on its next stroke, with a coin caught in it.
 type Slide = free | sticky | jammed | shaken
@@ -70,6 +72,7 @@ type Stroke { tube: Size, ticks_left: Int }
 pub type Machine {
   rng: random.Rng,
   rolling: List<Rolling> = [],  // The coin that went in first comes first.
+  is_upset: Bool = false,       // A coin has come loose since the track was last empty.
   is_gate_opening: Bool = false,
   gate_position: Int = 0,  // From 0, which is shut, to gate_travel_ticks.
   route: Route = :cashbox,
@@ -98,7 +101,8 @@ pub Machine is Mechanism {
   fn set_gate(edit self, is_open: Bool) { @is_gate_opening = is_open }
 
   fn set_sorter(edit self, route: Route) {
-    if @rolling.any(coin => coin.leading_edge() >= sorter_at) { panic("the sorter hit a coin") }
+    is_occupied = @rolling.any(coin => coin.leading_edge() >= sorter_at)
+    if is_occupied and not @is_upset { panic("the sorter hit a coin") }
     if route != @route { @sorter_ticks_left = sorter_travel_ticks }
     @route = route
   }
@@ -107,6 +111,7 @@ pub Machine is Mechanism {
     if @stroke is not none { panic("two slides moved at once") }
     if @stacks[tube].count == 0 { panic("an empty tube was pushed") }
     if @stacks[tube].slide is :jammed { panic("a jammed tube was pushed") }
+    if @stacks[tube].is_mixed { panic("a tube that holds a wrong coin was pushed") }
     @stroke = Stroke { tube, ticks_left: stroke_ticks }
   }
 }
@@ -124,6 +129,7 @@ pub fn Machine.insert(edit self, piece: Piece, speed: Speed = 0.5) {
 pub fn Machine.loosen(edit self, piece: Piece) {
   coin = Rolling { ..@new_coin(piece, 0.5), at: gate_at, is_past_gate: true }
   @rolling.insert(@rolling.count(other => other.at > gate_at), coin)
+  @is_upset = true
 }
 
 fn Machine.new_coin(edit self, piece: Piece, speed: Speed) -> Rolling {
@@ -146,12 +152,13 @@ pub fn Machine.shake(edit self, tube: Size) {
   if @stacks[tube].slide is :jammed { @stacks[tube].slide = :shaken }
 }
 
-// Clears any jam, and leaves the tube with this many coins.
+// Clears any jam, and leaves the tube with this many coins, all of its own value.
 pub fn Machine.restock(edit self, tube: Size, count: Size) {
   require count <= @stacks[tube].capacity
 
   @stacks[tube].count = count
   @stacks[tube].slide = :free
+  @stacks[tube].is_mixed = false
 }
 
 // Moves everything on by one tick, and reads the sensors.
@@ -166,6 +173,7 @@ pub fn Machine.step(edit self) -> Reading {
     if @steer(at) is :rolling { at += 1 } else { _ = @rolling.remove(at) }
   }
 
+  if @rolling.is_empty() { @is_upset = false }
   fallen_from = @release_coin()
   Reading { coils: @read_coils(), beams: @read_beams(), fallen_from }
 }
@@ -226,15 +234,20 @@ fn Machine.steer(edit self, at: Size) -> Progress {
     @rolling[at].is_past_gate = true
   }
 
-  if coin.leading_edge() >= sorter_at and @sorter_ticks_left > 0 { panic("the sorter was late") }
+  is_sorter_late = coin.leading_edge() >= sorter_at and @sorter_ticks_left > 0
+  if is_sorter_late and not @is_upset { panic("the sorter was late") }
   if coin.trailing_edge() < sorter_at { return :rolling }
 
   match @route {
     :cashbox => @cashbox.push(coin.piece)
     :tube(tube) => {
       edit stack = @stacks[tube]
-      if coin.piece.worth != stack.value { panic("a coin went into the wrong tube") }
-      if stack.count == stack.capacity { panic("a tube overflowed") }
+      if coin.piece.worth != stack.value {
+        if not @is_upset { panic("a coin went into the wrong tube") }
+        stack.is_mixed = true
+      }
+
+      if stack.count >= stack.capacity and not @is_upset { panic("a tube overflowed") }
       if stack.slide is :jammed { panic("a coin went into a jammed tube") }
       stack.count += 1
     }

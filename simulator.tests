@@ -26,6 +26,17 @@ test "a coin that meets an open gate passes the beams, and goes where the sorter
   expect machine.coins_in(0) == 1 and machine.cup == []
 }
 
+test "a coin that comes loose can land in the wrong tube, until that's restocked" {
+  var machine = Machine.new([Tube { value: 20, capacity: 9, count: each(0, 9) }])
+  with Mechanism = edit machine { Mechanism.set_sorter(:tube(0)) }
+  machine.loosen(:dot)
+  _ = run(edit machine, 5000)
+  expect machine.stacks[0].is_mixed and not machine.is_upset
+
+  machine.restock(0, 1)
+  expect not machine.stacks[0].is_mixed
+}
+
 test "a tube that starts out jammed has a coin caught in it" {
   var machine = Machine.new([Tube { value: 5, capacity: 9, count: 3, is_jammed: true }])
   machine.shake(0)
