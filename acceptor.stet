@@ -187,6 +187,11 @@ spec fn CoinBox.sees_stray(self, beams: Beams) -> Bool {
   @exit.confirms(beams) and @phase is not :admitting(_, _)
 }
 
+// A stray has passed while the sorter leads to this tube.
+spec fn CoinBox.sees_stray_for(self, tube: Int, beams: Beams) -> Bool {
+  @sees_stray(beams) and @route is :tube(at) and at == tube
+}
+
 // A trace begins when either coil is covered, and is over when both are clearly uncovered.
 spec fn CoinBox.has_seen(self, sample: Sample) -> Bool {
   level = max(sample.front, sample.rear)
@@ -240,7 +245,7 @@ spec fn is_first_choice(route: Route, tubes: [Tube], value: Int) -> Bool {
 }
 
 spec fn can_take(tube: Tube, value: Int) -> Bool {
-  tube.value == value and tube.count < tube.capacity and not tube.is_jammed
+  tube.value == value and tube.count < tube.capacity and not tube.is_jammed and not tube.is_suspect
 }
 
 // The wait starts again whenever something leaves the coils and isn't admitted.

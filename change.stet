@@ -11,8 +11,13 @@ import ./currency { Value }
 // A number of the currency's smallest unit.
 pub type Amount = Int where it >= 0
 
-pub data Tube { value: Value, capacity: u8, count: u8 = 0, is_jammed: Bool = false }
-  where count <= capacity
+pub data Tube {
+  value: Value,
+  capacity: u8,
+  count: u8 = 0,
+  is_jammed: Bool = false,
+  is_suspect: Bool = false,  // A stray was heading for it, so it may hold a wrong coin.
+} where count <= capacity
 
 internal fn Tube.has_room_for(self, value: Value) -> Bool {
   @value == value and @count < @capacity and not @is_jammed
@@ -287,12 +292,12 @@ spec fn worth_when_full(tubes: [Tube]) -> Int { tubes.sum(tube => tube.value * t
 
 pub spec fn worth(shares: [Share]) -> Int { shares.sum(share => share.value * share.count) }
 
-// Each tube holds the coins that are its share, and no jammed tube has any to pay.
+// Each tube holds the coins that are its share, and no jammed or suspect tube has any to pay.
 pub spec fn can_give(tubes: [Tube], shares: [Share]) -> Bool {
   shares.size == tubes.size and every at, share in shares {
     share.value == tubes[at].value
       and share.count <= tubes[at].count
-      and (share.count == 0 or not tubes[at].is_jammed)
+      and (share.count == 0 or not (tubes[at].is_jammed or tubes[at].is_suspect))
   }
 }
 

@@ -176,6 +176,11 @@ pub fn CoinBox.tick(edit self, reading: Reading) uses Journal, Mechanism {
   claim @stray_ticks_left
     == if is_stray { @settings.sorter_ticks - 1 } else { max(0, old @stray_ticks_left - 1) }
 
+  // A tube becomes suspect just when a stray heads for it, and no tick clears that.
+  claim every at, tube in old @tubes {
+    @tubes[at].is_suspect == (tube.is_suspect or (old self).sees_stray_for(at, reading.beams))
+  }
+
   // A coin that was due is reported with its value, whether or not it passed.
   claim @reports_admitted_coin(old @phase)
 
@@ -327,5 +332,5 @@ spec fn CoinBox.allows(self, phase: Phase) -> Bool {
 }
 
 spec fn can_push(tube: Tube, credit: Int) -> Bool {
-  tube.count > 0 and not tube.is_jammed and tube.value <= credit
+  tube.count > 0 and not tube.is_jammed and not tube.is_suspect and tube.value <= credit
 }
