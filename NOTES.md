@@ -1,7 +1,7 @@
 # Notes
 
 ## Open questions
-- **Should a stray lock the box?** The exit sensor can't tell one coin from another. If a 2 that was stuck, or held on a string, passes while a 100 is due, it earns the 100 and goes to that tube, from which it's later paid as a 100. A stray that closely follows a credited coin can land in its tube too. Today a stray is only reported. Locking, or taking that tube out of use, would protect later visitors but need an attendant. If the 100 comes back instead, there's no stray, and only another sensor could tell.
+- **Should the sorter wait for a stray to land?** Today it goes back when the credited coin's time is up, even if a stray is in it then, as happens in the simulator when a 2 comes loose 60 ms after a 20 goes in. If that could harm a real sorter, the box could start the wait again at each stray, and stay busy for longer.
 - **Must the books outlast a power cut?** The spec doesn't say, and the package stores nothing. It reports each amount as it moves, so the program that imports it can keep them. But it can't give them back: a new box has no credit, no lock and an empty cashbox, and refuses to `repay` an earlier debt. `new` could take those.
 - **Should learning refuse a coin that's already known by another value?** Today it's learned, and every such coin then comes back as ambiguous. Refusing would catch that slip at once, but also rule out two real denominations that look alike.
 
@@ -12,15 +12,17 @@
 4. The box never tries to pay me more than my credit. If a tube jams, I get as much as the other tubes can pay, and the rest is recorded as owed to me.
 5. The gate opens only in time for the coin that was recognized. A coin that gets no credit comes back to me, and if the box can't be sure that it did, it says so.
 6. Every amount that's taken, returned or owed is reported.
+7. I'm never paid from a tube that a stray was seen heading for, until it has been restocked.
 
 ## Other rules
 - A sale ends the visit: all the credit that's left is paid as change, the largest coins first. A price of 0 is allowed.
 - One coin moves at a time. While one is on its way in or out, other coins come back, and sales, refunds, restocking and emptying the cashbox are refused as busy.
 - A good coin also comes back if it may be too fast for the gate, if it closely follows a stray or a coin that was turned away, or if the exit sensor is blocked. If something closely follows it, the gate shuts and it may come back too.
-- A coin that's admitted but isn't seen to pass in time earns nothing, and is reported with its value. It may have come back, or be stuck inside. If it passes later, it goes to the cashbox as a stray, and isn't counted. The first open question has what happens if another coin is moving then.
+- A coin that's admitted but isn't seen to pass in time earns nothing, and is reported with its value. It may have come back, or be stuck inside. If it passes later, it's a stray, which isn't counted and goes wherever the sorter leads. If another coin is due then, it's taken for that one.
+- A stray that passes while the sorter leads to a tube, up to and including the tick on which it's sent back, makes that tube suspect. The tube is reported once, right after the stray. Its count and the credit stay, and the box doesn't lock.
 - Anything that passes the exit sensor outward locks the box, however fast it goes, as long as two readings show its direction. A pull that only one reading sees doesn't. A locked box takes no coins and starts no sales or refunds until an attendant unlocks it. The credit stays, and a payout that has begun is finished.
 - A good coin is accepted even if the tubes couldn't refund it. If the visitor then asks for a refund, what the tubes can't pay becomes a debt.
-- A coin goes to the first tube of its value that has room and isn't jammed, or else to the cashbox.
+- A coin goes to the first tube of its value that has room and isn't jammed or suspect, or else to the cashbox.
 - A tube that gives no coin in time is jammed, and neither pays nor takes coins until it's restocked. The sale stands. A coin that falls after that is reported as the library's loss, and reduces neither the change nor a debt.
 - A coin that falls unasked from a working tube is the library's loss too. If a payout needed it, what the tubes then can't pay becomes a debt.
 - A reading that names no real tube is the caller's mistake, and `tick` panics.

@@ -50,6 +50,11 @@ demo/main.stet is a longer one, with a washer, a refused sale and a jam.
 | `books`, `tubes`, `cashbox`, `is_locked`, `is_busy()` | Show the accounts, the stock and the box's state. |
 | `restock(tube, count)`, `empty_cashbox()`, `repay(amount)`, `unlock()` | Record what an attendant did. |
 
+## Tubes that are out of use
+A tube is *jammed* if it gives no coin in time. It's *suspect* if a stray passes the exit sensor while the sorter leads to it, since it may then hold a wrong coin. The box reports `:jammed(tube)` or `:suspect(tube)`, and `tubes` shows `is_jammed` or `is_suspect`. Such a tube isn't working: it neither pays nor takes coins, and doesn't count toward exact change. The attendant clears the jam or takes out the wrong coins, counts the rest and calls `restock`.
+
+The beams can't show every swap. Two coins may pass touching, or a stuck coin may pass in place of an admitted one that comes back, or that follows only after the sorter has gone back. A wrong coin can then land in a tube that stays in use, and be paid as change.
+
 ## With your own mechanism
 **The mechanism has to have a string cutter or a one-way flap.** Without one, a coin on a string can earn credit, be refunded from the tubes and then be pulled out. The box locks only after that, and not at all for a pull that only one reading sees.
 
@@ -67,12 +72,13 @@ bench/main.stet measured these on one x86-64 core. A tick takes about 4 ns on av
 The proofs are about what the box is told by its sensors and settings, and what it tells the two ports. They can't say that the hardware obeys, or that a tube holds what the box has counted. They assume that your providers don't call the two ports themselves.
 
 - **Books.** Money accepted always equals sales, change, remaining credit and recorded debts. The events that a call reports add up to what it changed in the books.
-- **Credit.** It's given exactly when something passes the exit sensor inward while an admitted coin is due. It's that coin's value, given once, and a coin is admitted only if its features match exactly one denomination. No two denominations have the same value. The beams can't show that what passed is that very coin, which is an open question in NOTES.md.
+- **Credit.** It's given exactly when something passes the exit sensor inward while an admitted coin is due. It's that coin's value, given once, and a coin is admitted only if its features match exactly one denomination. No two denominations have the same value. The beams can't show that what passed is that very coin.
 - **The gate.** It opens for a recognized coin exactly when the box is idle and unlocked, the exit sensor is clear, anything that was turned away has had time to reach the gate, any stray has had time to land, and the gate can open in time at the fastest steady speed that the coin's readings allow. It's open only while that coin is due, for `passage_ticks` at most, and never while something is over the coils.
-- **Reports.** Whatever leaves the coils is reported once, as credited, returned or unconfirmed. Coins that are over the coils together get one report. An admitted coin that gets no credit is reported as unconfirmed, with its value. A stray, a passage outward, a jam and a coin that falls unasked are reported when they happen, and never otherwise.
+- **Reports.** Whatever leaves the coils is reported once, as credited, returned or unconfirmed. Coins that are over the coils together get one report. An admitted coin that gets no credit is reported as unconfirmed, with its value. A stray, a tube that becomes suspect, a passage outward, a jam and a coin that falls unasked are reported when they happen, and never otherwise.
 - **Routing.** A credited coin is counted in just one place, which is where the sorter is told to send it: the first working tube of its value that has room, or else the cashbox. After `sorter_ticks`, the sorter goes back to the cashbox. Nothing else changes those counts, except a coin that falls, `restock` and `empty_cashbox`.
+- **Suspect tubes.** A tube becomes suspect exactly when a stray passes while the sorter is told to lead to it, and only `restock` clears that.
 - **Sales.** A sale goes ahead exactly when the box is idle and unlocked, the credit covers the price, and some choice of coins in the working tubes makes the exact change. A refused sale moves no money.
-- **Paying.** A tube is pushed only if it has a coin, isn't jammed, and its coin is worth no more than the credit. Each coin gets exactly one push, after the one before it has fallen or been given up on. That coin counts as paid only when it's seen to fall, and the tube counts as jammed just when it doesn't fall in time. A payout ends with no credit left over.
+- **Paying.** A tube is pushed only if it has a coin, isn't jammed or suspect, and its coin is worth no more than the credit. Each coin gets exactly one push, after the one before it has fallen or been given up on. That coin counts as paid only when it's seen to fall, and the tube counts as jammed just when it doesn't fall in time. A payout ends with no credit left over.
 - **Debts.** A sale leaves no debt unless a tube jams or spills a coin. A refund, or the rest of a payout after a jam, pays the most that any choice of coins in the working tubes could, unless there's a later jam or spill. Only the remainder is owed.
 - **Locking.** The box locks exactly when the beams show a passage that ends further out than it began, and only `unlock` unlocks it. Meanwhile it opens the gate for nothing, gives no credit, and refuses sales and refunds. A payout that has begun pays as much as it would have.
 - **Running.** `tick`, `sell` and `refund` allocate no memory, and neither hang nor panic, unless your providers do. They do panic if a reading names a tube that doesn't exist, or if the takings outgrow an Int.
@@ -81,6 +87,6 @@ The proofs are about what the box is told by its sensors and settings, and what 
 - Measuring a coin's features and speed, and telling whether its trace is readable. These are compared with plain versions, and the width and the gate's timing with coins whose true size and position are known.
 - The windows that learning makes, and which drops it refuses.
 - That the largest coins are paid first, which is compared with every way to pay.
-- The reason that's given for a returned coin.
+- The reason that's given for a returned coin, and that a suspect tube's report comes just once, right after its stray's.
 - That moving coins end up where the commands should send them: the gate is open when a coin arrives, fakes come back even when they're close to a good coin, each coin lands where the box counts it, and a stray isn't sent to the tube of a coin that's admitted after it. Generated days in the simulator compare the books with where the coins really are. No real hardware has been tried.
 - That setting up a box, learning and the attendant's calls don't panic. Their indexes and sums are checked at run time, and restocking a tube that doesn't exist panics.

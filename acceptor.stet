@@ -92,6 +92,7 @@ fn CoinBox.watch_exit(edit self, beams: Beams) {
     @stray_ticks_left == old @stray_ticks_left
   }
 
+  claim if (old self).sees_stray(beams) { (old self).reports_suspect_tube() }
   claim if is_pulled { Journal.record(:pulled_back) called }
   claim if old @phase is :admitting(_, value) and (old @exit).confirms(beams) {
     @books.accepted == old @books.accepted + value
@@ -99,7 +100,11 @@ fn CoinBox.watch_exit(edit self, beams: Beams) {
       and @has_stored(value, old self)
   } else {
     @books == old @books
-      and @tubes == old @tubes
+      and @tubes.size == old @tubes.size
+      and (every at, tube in old @tubes {
+        @tubes[at]
+          == Tube { ..tube, is_suspect: tube.is_suspect or (old self).sees_stray_for(at, beams) }
+      })
       and @cashbox == old @cashbox
       and @route == old @route
       and @phase_ticks_left == old @phase_ticks_left
@@ -113,6 +118,10 @@ fn CoinBox.watch_exit(edit self, beams: Beams) {
     } else {
       @stray_ticks_left = @settings.sorter_ticks
       @books.post(:stray_coin)
+      if @route is :tube(at) and not @tubes[at].is_suspect {
+        @tubes[at].is_suspect = true
+        @books.post(:suspect(at))
+      }
     }
     some(:outward) => {
       if @phase is :admitting(_, value) { @give_up_on_coin(value) }
@@ -131,7 +140,7 @@ fn CoinBox.take_coin(edit self, value: Value) {
   @begin(:sorting, @settings.sorter_ticks)
   if @tubes.find_where(tube => tube.has_room_for(value)) is some(at) {
     Mechanism.set_sorter(:tube(at))
-    @route = proof_only(:tube(at))
+    @route = :tube(at)
     @tubes[at].count += 1
   } else {
     @cashbox += value
@@ -145,7 +154,7 @@ fn CoinBox.finish_sorting(edit self) {
   proved require @phase is :sorting
 
   Mechanism.set_sorter(:cashbox)
-  @route = proof_only(:cashbox)
+  @route = :cashbox
   @phase = :idle
 }
 
@@ -192,6 +201,14 @@ spec fn CoinBox.sees_stray_for(self, tube: Int, beams: Beams) -> Bool {
   @sees_stray(beams) and @route is :tube(at) and at == tube
 }
 
+// Any tube that the sorter leads to is reported as suspect, unless it already was.
+spec fn CoinBox.reports_suspect_tube(self) -> Bool {
+  match @route {
+    :tube(at) => @tubes[at].is_suspect or Journal.record(:suspect(at)) called
+    :cashbox => true
+  }
+}
+
 // A trace begins when either coil is covered, and is over when both are clearly uncovered.
 spec fn CoinBox.has_seen(self, sample: Sample) -> Bool {
   level = max(sample.front, sample.rear)
@@ -231,6 +248,7 @@ spec fn CoinBox.has_stored(self, value: Int, before: CoinBox) -> Bool {
     and every at, tube in before.tubes {
       @tubes[at].count == tube.count + Int(@route == :tube(at))
         and @tubes[at].is_jammed == tube.is_jammed
+        and @tubes[at].is_suspect == tube.is_suspect
     }
 }
 

@@ -14,7 +14,7 @@ ServiceError is Shown {
   }
 }
 
-// Records that a tube has been cleared of any jam, and now holds `count` coins.
+// Records that a tube has been cleared of any jam and any wrong coins, and now holds `count` coins.
 pub fn CoinBox.restock(edit self, tube: Size, count: Size) fails ServiceError {
   require tube < @tubes.size
   spec was = old @tubes[tube]
@@ -23,13 +23,19 @@ pub fn CoinBox.restock(edit self, tube: Size, count: Size) fails ServiceError {
     == if fails {
       old @tubes
     } else {
-      (old @tubes).with_item_at(tube, Tube { ..was, count: u8(count), is_jammed: false })
+      (old @tubes).with_item_at(tube, Tube {
+        ..was,
+        count: u8(count),
+        is_jammed: false,
+        is_suspect: false,
+      })
     }
 
   if @is_busy() { fail :busy }
   if count > @tubes[tube].capacity { fail :over_capacity }
   @tubes[tube].count = u8(count)
   @tubes[tube].is_jammed = false
+  @tubes[tube].is_suspect = false
 }
 
 // Records that the cashbox has been emptied, and returns what it should have held.

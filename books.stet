@@ -32,7 +32,8 @@ internal fn Books.post(edit self, event: Event) {
     :paid(value) => transfer(edit @credit, edit @change, value)
     :owed(amount) => transfer(edit @credit, edit @debts, amount)
     :repaid(amount) => transfer(edit @debts, edit @change, amount)
-    :returned(_, _) | :unconfirmed(_) | :stray_coin | :pulled_back | :jammed(_) | :spilled(_) => {}
+    :returned(_, _) | :unconfirmed(_) | :stray_coin | :pulled_back => {}
+    :jammed(_) | :suspect(_) | :spilled(_) => {}
   }
 
   Journal.record(event)

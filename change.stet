@@ -20,8 +20,10 @@ pub data Tube {
 } where count <= capacity
 
 internal fn Tube.has_room_for(self, value: Value) -> Bool {
-  @value == value and @count < @capacity and not @is_jammed
+  @value == value and @count < @capacity and @is_working()
 }
+
+fn Tube.is_working(self) -> Bool { not @is_jammed and not @is_suspect }
 
 // How many coins one tube is to pay.
 pub data Share { value: Value, count: u8 }
@@ -152,7 +154,7 @@ pub fn Planner.first_tube(self) -> Size? {
 }
 
 fn Tube.usable(self) -> Int {
-  if @is_jammed { 0 } else { @count }
+  if @is_working() { @count } else { 0 }
 }
 
 // Fills the table as far as `wanted` units, and returns the most units up to that which can be

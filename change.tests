@@ -45,7 +45,7 @@ test "full tubes of the largest coins" {
 fn plain_best(tubes: [Tube], amount: Int) -> Int {
   var can_make = List.filled_by(amount + 1, sum => sum == 0)
   for tube in tubes {
-    if tube.is_jammed { continue }
+    if tube.is_jammed or tube.is_suspect { continue }
     for _ in 0..tube.count {
       for sum in reverse Int(tube.value)..amount + 1 {
         if can_make[sum - tube.value] { can_make[sum] = true }
@@ -56,7 +56,9 @@ fn plain_best(tubes: [Tube], amount: Int) -> Int {
   can_make.find_last_where(can => can) else panic("no coins make 0")
 }
 
-data SmallTube { value: u8, count: u8, is_jammed: Bool } where value > 0 and count <= 40
+data SmallTube { value: u8, count: u8, is_jammed: Bool, is_suspect: Bool }
+  where value > 0 and count <= 40
+
 type SmallTubes = List<SmallTube> where it.size <= 6
 type SmallAmount = Int where 0 <= it <= 1500
 type SmallAmounts = List<SmallAmount> where it.size <= 4
@@ -69,6 +71,7 @@ test "it pays as much as a plain search" (small: SmallTubes, scale: Scale, amoun
     capacity: tube.count,
     count: tube.count,
     is_jammed: tube.is_jammed,
+    is_suspect: tube.is_suspect,
   })
 
   var planner = Planner.new(tubes)
@@ -77,7 +80,7 @@ test "it pays as much as a plain search" (small: SmallTubes, scale: Scale, amoun
     expect paid == plain_best(tubes, amount)
     expect planner.shares.sum(share => Int(share.value) * share.count) == paid
     for at, share in planner.shares {
-      expect share.count == 0 or not tubes[at].is_jammed
+      expect share.count == 0 or not (tubes[at].is_jammed or tubes[at].is_suspect)
       tubes[at].count -= share.count
     }
   }

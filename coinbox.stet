@@ -53,7 +53,7 @@ pub type CoinBox {
   exit: exit_sensor.ExitSensor,
   planner: change.Planner,
   is_gate_open: Bool = false,
-  route: ProofOnly<Route> = proof_only(:cashbox),  // Where the sorter was last told to lead.
+  route: Route = :cashbox,  // Where the sorter was last told to lead.
   phase: Phase = :idle,
   phase_ticks_left: u32 = 0,
 
@@ -81,7 +81,7 @@ pub type CoinBox {
     @stray_ticks_left == old @stray_ticks_left
   }
   // The sorter leads to the cashbox, except for a coin that got credit.
-  claim @route is :cashbox or @phase is :sorting
+  claim if @route is :tube(at) { @phase is :sorting and at < @tubes.size }
   claim every method {
     @route == route_after(old @route, Mechanism.set_sorter.calls)
   }
@@ -176,10 +176,12 @@ pub fn CoinBox.tick(edit self, reading: Reading) uses Journal, Mechanism {
   claim @stray_ticks_left
     == if is_stray { @settings.sorter_ticks - 1 } else { max(0, old @stray_ticks_left - 1) }
 
-  // A tube becomes suspect just when a stray heads for it, and no tick clears that.
+  // A tube becomes suspect, and is reported, just when a stray heads for it. No tick clears that.
   claim every at, tube in old @tubes {
     @tubes[at].is_suspect == (tube.is_suspect or (old self).sees_stray_for(at, reading.beams))
   }
+
+  claim if is_stray { (old self).reports_suspect_tube() }
 
   // A coin that was due is reported with its value, whether or not it passed.
   claim @reports_admitted_coin(old @phase)
@@ -265,7 +267,8 @@ pub fn CoinBox.tick(edit self, reading: Reading) uses Journal, Mechanism {
   claim never uses Mechanism.push except [CoinBox.push]
   claim never uses Mechanism.set_gate except [CoinBox.decide, CoinBox.shut_gate]
 
-  // The steps between the stages keep the proof from searching all four at once.
+  // The exit comes before the countdown, so that a stray counts on the tick that the sorter goes
+  // back. The steps between the stages keep the proof from searching all four at once.
   @watch_exit(reading.beams)
   @watch_coils(reading.coils)
   prove is_reported(old @books, @books, Journal.record.calls)

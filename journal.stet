@@ -19,6 +19,7 @@ pub type Event =
   | stray_coin  // Something passed inward unexpectedly, such as a coin that had been stuck.
   | pulled_back  // Something passed outward, so the box is locked.
   | jammed(Size)  // This tube gave no coin, and is now out of use.
+  | suspect(Size)  // The stray that was just reported was heading for this tube, now out of use.
   | spilled(Value)  // A coin fell unasked, such as from a jam. It's the library's loss.
 
 pub type Rejection =
@@ -49,6 +50,7 @@ spec fn CoinBox.has_grounds_for(self, event: Event, reading: Reading) -> Bool {
     :stray_coin => @sees_stray(reading.beams)
     :pulled_back => @exit.sees_pull(reading.beams)
     :jammed(tube) => @is_overdue(tube) and reading.fallen_from != tube
+    :suspect(tube) => @sees_stray_for(tube, reading.beams) and @tubes.get(tube)?.is_suspect == false
     :spilled(value) => reading.fallen_from is some(tube)
       and @phase != :paying(tube)
       and @tubes.get(tube)?.value == value

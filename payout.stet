@@ -139,6 +139,7 @@ fn CoinBox.watch_tubes(edit self, tube: Size) {
   claim @tubes.size == old @tubes.size and every at, each in old @tubes {
     @tubes[at].count == max(0, each.count - Int(at == tube))
       and @tubes[at].is_jammed == each.is_jammed
+      and @tubes[at].is_suspect == each.is_suspect
   }
 
   value = @tubes[tube].value

@@ -93,6 +93,7 @@ pub fn Machine.new(tubes: [Tube], seed: Int = 0) -> Machine {
       capacity: tube.capacity,
       count: tube.count,
       slide: if tube.is_jammed { :jammed } else { :free },
+      is_mixed: tube.is_suspect,
     }),
   }
 }

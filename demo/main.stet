@@ -19,9 +19,10 @@ fn describe(event: Event) -> Text {
     :returned(some(value), reason) => "returned {value} ({reason.name})"
     :returned(none, reason) => "returned a coin ({reason.name})"
     :unconfirmed(value) => "didn't see {value} pass, so please check the cup"
-    :stray_coin => "a stray coin went to the cashbox"
+    :stray_coin => "a stray coin went in"
     :pulled_back => "locked, since a coin was pulled back"
     :jammed(tube) => "tube {tube} jammed"
+    :suspect(tube) => "tube {tube} may hold a wrong coin"
     :spilled(value) => "{value} fell from a tube unasked"
   }
 }

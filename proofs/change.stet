@@ -79,7 +79,7 @@ proof fn top_bit(word: u64) {
 }
 
 spec fn spare(tube: Tube) -> Int {
-  if tube.is_jammed { 0 } else { tube.count }
+  if tube.is_jammed or tube.is_suspect { 0 } else { tube.count }
 }
 
 // The most units that the table is filled for.

@@ -91,7 +91,8 @@ fn Day.audit(edit self) {
       :spilled(value) => spilled += value
       :jammed(_) => may_owe = true
       :returned(_, _) | :unconfirmed(_) => {}
-      :repaid(_) | :stray_coin | :pulled_back => panic("nothing in a day causes {event}")
+      :repaid(_) | :stray_coin | :suspect(_) | :pulled_back =>
+        panic("nothing in a day causes {event}")
     }
   }
 

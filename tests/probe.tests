@@ -86,6 +86,17 @@ pub fn Probe.pay(edit self, value: Value) {
   _ = @outputs()
 }
 
+// Lets each coin of a payout fall, and returns the tubes that were pushed.
+pub fn Probe.collect(edit self) -> List<Size> {
+  var pushed = List<Size>()
+  while @outputs().last() is some(:push(at)) {
+    pushed.push(at)
+    @feed(Reading { fallen_from: at })
+  }
+
+  pushed
+}
+
 pub fn Probe.sell(edit self, price: Amount) {
   with Mechanism, Journal = edit @recorder { @box.sell(price) }
 }

@@ -71,7 +71,7 @@ pub fn paid_with(pieces: [Piece], tubes: [Tube]) -> Rig {
 pub fn payable(tubes: [Tube]) -> List<Int> {
   var sums: List<Int> = [0]
   for each in tubes {
-    if each.is_jammed { continue }
+    if each.is_jammed or each.is_suspect { continue }
     sums = sums.flat_map(sum => List.filled_by(Int(each.count) + 1, n => sum + n * each.value))
   }
 
