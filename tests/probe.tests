@@ -50,6 +50,9 @@ pub fn Probe.new(tubes: [Tube], timings: Settings = settings) -> Probe {
   Probe { box: CoinBox.new(currency(), tubes, timings) }
 }
 
+// Returns a second box, which is started from what this one shows.
+pub fn Probe.restarted(self) -> Probe { Probe.new(@box.tubes) }
+
 // Returns what the box has done since the last call.
 pub fn Probe.outputs(edit self) -> List<Output> { replace(edit @recorder.outputs, []) }
 
