@@ -2,7 +2,6 @@
 
 ## Open questions
 - **Should the sorter wait for a stray to land?** Today it goes back when the credited coin's time is up, even if a stray is in it then, as happens in the simulator when a 2 comes loose 60 ms after a 20 goes in. If that could harm a real sorter, the box could start the wait again at each stray, and stay busy for longer.
-- **Must the books outlast a power cut?** The spec doesn't say, and the package stores nothing. It reports each amount as it moves, so the program that imports it can keep them. But it can't give them back: a new box has no credit, no lock and an empty cashbox, and refuses to `repay` an earlier debt. `new` could take those.
 - **Should learning refuse a coin that's already known by another value?** Today it's learned, and every such coin then comes back as ambiguous. Refusing would catch that slip at once, but also rule out two real denominations that look alike.
 
 ## Rules that must always hold
@@ -13,6 +12,7 @@
 5. The gate opens only in time for the coin that was recognized. A coin that gets no credit comes back to me, and if the box can't be sure that it did, it says so.
 6. Every amount that's taken, returned or owed is reported.
 7. I'm never paid from a tube that a stray was seen heading for, until it has been restocked.
+8. A box that's started from an earlier one's figures owes me just what that one did, and its books balance.
 
 ## Other rules
 - A sale ends the visit: all the credit that's left is paid as change, the largest coins first. A price of 0 is allowed.

@@ -49,11 +49,38 @@ demo/main.stet is a longer one, with a washer, a refused sale and a jam.
 | `can_pay(amount)` | Says whether the tubes could pay exactly that, as for an "exact money only" sign. |
 | `books`, `tubes`, `cashbox`, `is_locked`, `is_busy()` | Show the accounts, the stock and the box's state. |
 | `restock(tube, count)`, `empty_cashbox()`, `repay(amount)`, `unlock()` | Record what an attendant did. |
+| `figures()`, `CoinBox.restart(currency, figures, settings)` | Show what has to outlast a power cut, and start a box from it. |
 
 ## Tubes that are out of use
 A tube is *jammed* if it gives no coin in time. It's *suspect* if a stray passes the exit sensor while the sorter leads to it, since it may then hold a wrong coin. The box reports `:jammed(tube)` or `:suspect(tube)`, and `tubes` shows `is_jammed` or `is_suspect`. Such a tube isn't working: it neither pays nor takes coins, and doesn't count toward exact change. The attendant clears the jam or takes out the wrong coins, counts the rest and calls `restock`.
 
 The beams can't show every swap. Two coins may pass touching, or a stuck coin may pass in place of an admitted one that comes back, or that follows only after the sorter has gone back. A wrong coin can then land in a tube that stays in use, and be paid as change.
+
+## After a power cut
+The package stores nothing, so your program has to save `box.figures()`. That's a record of plain values: the five accounts, the cashbox total, the lock, and the tubes, including which are jammed or suspect.
+
+**Save after every call that reports an event, and after `restock`, `empty_cashbox` and `unlock`,** which report nothing. Take the figures once the call has returned. If writing them is slow, leave that to another task, so that the ticks stay steady. Hand over a printout or repay a debt only once it's saved, since a cut loses whatever wasn't.
+
+```stet
+import io
+import json { Json }
+import library/coinbox { CoinBox, Currency, Figures, Settings }
+
+data Saved { figures: Figures }
+Saved is Json { is_saved = true }
+
+fn save(box: CoinBox) { io.save("figures.json", json.encode(Saved { figures: box.figures() })) }
+
+// Use this in place of CoinBox.new, except on the first day.
+fn restart(currency: Currency, settings: Settings) -> CoinBox {
+  saved = json.decode<Saved>(io.read("figures.json"))
+  CoinBox.restart(currency, saved.figures, settings)
+}
+```
+
+`restart` fails with `:unbalanced` if the accounts don't balance, or else with `:cashbox_over_accepted` if the cashbox is more than was accepted. The box starts idle, and reports and moves nothing, so shut the gate and set the sorter to the cashbox yourself, as for a fresh box. A payout that was cut off isn't resumed: what's left of it is credit.
+
+A coin that was moving at the cut may be miscounted. One on its way in may earn nothing, or not land where it was counted. One on its way out may fall, and still be counted in its tube and in the credit.
 
 ## With your own mechanism
 **The mechanism has to have a string cutter or a one-way flap.** Without one, a coin on a string can earn credit, be refunded from the tubes and then be pulled out. The box locks only after that, and not at all for a pull that only one reading sees.
@@ -81,6 +108,7 @@ The proofs are about what the box is told by its sensors and settings, and what 
 - **Paying.** A tube is pushed only if it has a coin, isn't jammed or suspect, and its coin is worth no more than the credit. Each coin gets exactly one push, after the one before it has fallen or been given up on. That coin counts as paid only when it's seen to fall, and the tube counts as jammed just when it doesn't fall in time. A payout ends with no credit left over.
 - **Debts.** A sale leaves no debt unless a tube jams or spills a coin. A refund, or the rest of a payout after a jam, pays the most that any choice of coins in the working tubes could, unless there's a later jam or spill. Only the remainder is owed.
 - **Locking.** The box locks exactly when the beams show a passage that ends further out than it began, and only `unlock` unlocks it. Meanwhile it opens the gate for nothing, gives no credit, and refuses sales and refunds. A payout that has begun pays as much as it would have.
+- **Restarts.** A box that's started from another's figures has the same books, cashbox total, lock and tubes, and is idle. Figures are refused for just the two reasons above, so a box's own never are, and adding them up can't panic. Only `restock`, `empty_cashbox` and `unlock` change them without reporting an event. Saving them is your program's job.
 - **Running.** `tick`, `sell` and `refund` allocate no memory, and neither hang nor panic, unless your providers do. They do panic if a reading names a tube that doesn't exist, or if the takings outgrow an Int.
 
 ## What's only tested
@@ -89,4 +117,5 @@ The proofs are about what the box is told by its sensors and settings, and what 
 - That the largest coins are paid first, which is compared with every way to pay.
 - The reason that's given for a returned coin, and that a suspect tube's report comes just once, right after its stray's.
 - That moving coins end up where the commands should send them: the gate is open when a coin arrives, fakes come back even when they're close to a good coin, each coin lands where the box counts it, and a stray isn't sent to the tube of a coin that's admitted after it. Generated days in the simulator compare the books with where the coins really are. No real hardware has been tried.
+- That the figures read back from JSON as they were written.
 - That setting up a box, learning and the attendant's calls don't panic. Their indexes and sums are checked at run time, and restocking a tube that doesn't exist panics.

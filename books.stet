@@ -1,6 +1,6 @@
 // Keeps the accounts. They change only by posting an event, and every event is reported.
 
-import ./coinbox { Amount, Event, Journal }
+import ./coinbox { Amount, Event, Figures, Journal }
 
 // A refund and a repaid debt both count as change.
 pub type Books {
@@ -13,6 +13,15 @@ pub type Books {
   claim @accepted == @sales + @change + @credit + @debts
 
 internal fn Books.new() -> Books { Books {} }
+
+// Returns none if the accounts don't balance.
+internal fn Books.from_figures(figures: Figures) -> Books? {
+  claim never panics
+
+  Figures { accepted, sales, change, credit, debts, .. } = figures
+  if i128(sales) + change + credit + debts != accepted { return none }
+  Books { accepted, sales, change, credit, debts }
+}
 
 internal fn Books.post(edit self, event: Event) {
   proved require sold_by(event) + paid_by(event) + owed_by(event) <= @credit

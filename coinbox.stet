@@ -5,7 +5,7 @@
 
 pub module
 
-part acceptor, attendant, journal, mechanism, payout
+part acceptor, attendant, journal, mechanism, payout, restart
 
 import ./books
 import ./change
@@ -99,6 +99,15 @@ pub type CoinBox {
   claim every method except [tick, watch_tubes, repay] { @books.change == old @books.change }
   claim every pub method except [tick, sell, refund, repay] { @books == old @books }
   claim every method { is_reported(old @books, @books, Journal.record.calls) }
+  // Only an attendant changes the figures without a report, so a program knows when to save them.
+  claim every pub method except [restock, empty_cashbox, unlock] {
+    if Journal.record never called {
+      @books == old @books
+        and @cashbox == old @cashbox
+        and @is_locked == old @is_locked
+        and @tubes == old @tubes
+    }
+  }
   // Whatever leaves the coils gets one report. These three helpers each do only part of that.
   claim every method except [decide, turn_away, begin] {
     @answers_each_coin(old self, Journal.record.calls)

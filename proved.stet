@@ -1,6 +1,6 @@
 // This file is only here for its proofs. The package's users can't import it.
 
-import ./coinbox { CoinBox, Event, Journal, Mechanism, Reading, Route }
+import ./coinbox { CoinBox, Event, Journal, Mechanism, Reading, Route, Settings }
 import ./trace
 
 type Nothing {}
@@ -42,4 +42,12 @@ pub fn run_without_panic(edit box: CoinBox, call: Call) {
       :refund => box.refund() catch _ {}
     }
   }
+}
+
+// Any box's figures are taken, whatever it was doing, and the next box owes just what it did.
+pub fn restart_from(box: CoinBox, settings: Settings) -> CoinBox fails coinbox.RestartError {
+  claim succeeds and result.books == box.books and result.cashbox == box.cashbox
+  claim succeeds and result.tubes == box.tubes and result.is_locked == box.is_locked
+
+  CoinBox.restart(box.currency, box.figures(), settings)
 }

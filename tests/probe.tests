@@ -2,8 +2,8 @@
 // each command that the box gives, and the very tick on which it does.
 
 import coinbox {
-  Amount, Beams, CoinBox, Currency, Denomination, Event, Journal, Mechanism, Reading, Route, Sample,
-  Settings, Tube, Value, Window,
+  Amount, Beams, CoinBox, Currency, Denomination, Event, Figures, Journal, Mechanism, Reading,
+  Route, Sample, Settings, Tube, Value, Window,
 }
 
 pub const settings: Settings = Settings {
@@ -50,8 +50,9 @@ pub fn Probe.new(tubes: [Tube], timings: Settings = settings) -> Probe {
   Probe { box: CoinBox.new(currency(), tubes, timings) }
 }
 
-// Returns a second box, which is started from what this one shows.
-pub fn Probe.restarted(self) -> Probe { Probe.new(@box.tubes) }
+pub fn Probe.restart(figures: Figures) -> Probe {
+  Probe { box: CoinBox.restart(currency(), figures, settings) }
+}
 
 // Returns what the box has done since the last call.
 pub fn Probe.outputs(edit self) -> List<Output> { replace(edit @recorder.outputs, []) }

@@ -1,7 +1,18 @@
 // Starting a box again after a power cut.
 
+import coinbox { Figures, Reading, Tube }
+import json { Json }
 import ./probe { Probe }
+import ./rig { tube }
 import ./steps { Steps, stock, take_step }
+
+data Saved is Json { figures: Figures }
+
+// Saves a box's figures as a program would, and starts a second box from what it reads back.
+fn restarted(first: Probe) -> Probe {
+  text = json.encode(Saved { figures: first.box.figures() })
+  Probe.restart(json.decode<Saved>(text).figures)
+}
 
 test "the credit, the lock and yesterday's debt outlast a restart" {
   var first = Probe.new([])
@@ -10,9 +21,71 @@ test "the credit, the lock and yesterday's debt outlast a restart" {
   first.pay(20)
   first.pull_back()
 
-  var second = first.restarted()
+  var second = restarted(first)
   expect second.box.books.credit == 20 and second.box.is_locked
   expect second.repay(5) succeeds
+}
+
+const yesterday: Figures = Figures {
+  accepted: 200,
+  sales: 90,
+  change: 50,
+  credit: 20,
+  debts: 40,
+  cashbox: 100,
+  is_locked: true,
+  tubes: [Tube { ..tube(5, 2, 50), is_suspect: true }, tube(5, 9, 50)],
+}
+
+test "a box carries on from the figures that it's given" {
+  var probe = Probe.restart(yesterday)
+  expect probe.outputs() == [] and probe.box.figures() == yesterday
+  expect probe.refund() fails :locked
+  probe.repay(40)
+
+  probe.box.unlock()
+  probe.sell(15)
+  expect probe.collect() == [1]
+  books = probe.box.books
+  expect (books.accepted, books.sales, books.change) == (200, 105, 95)
+  expect books.credit == 0 and books.debts == 0
+  expect probe.box.empty_cashbox() == 100
+}
+
+test "figures are refused if they don't balance, or else if the cashbox is too much" {
+  expect Probe.restart(Figures { ..yesterday, accepted: each(199, 201) }) fails :unbalanced
+  expect Probe.restart(Figures { ..yesterday, accepted: 201, cashbox: 202 }) fails :unbalanced
+  expect Probe.restart(Figures { ..yesterday, cashbox: 201 }) fails :cashbox_over_accepted
+  expect Probe.restart(Figures { ..yesterday, cashbox: 200 }) succeeds
+}
+
+test "accounts that would balance only by overflowing are refused" {
+  most = Int.max_value()
+  huge = Figures { ..yesterday, accepted: 58, sales: most, change: most, cashbox: 0 }
+  expect Probe.restart(huge) fails :unbalanced
+}
+
+test "the largest credit can be refunded" {
+  most = Int.max_value()
+  var probe = Probe.restart(Figures { ..yesterday, accepted: most, credit: most - 180 })
+  probe.box.unlock()
+  probe.refund()
+  expect probe.collect().size == 9 and probe.box.books.debts == most - 185
+}
+
+test "a payout that was cut off isn't resumed, and the rest of it is credit" {
+  var first = Probe.new([tube(5, 9, 50)])
+  first.pay(20)
+  first.sell(5)
+  first.feed(Reading { fallen_from: 0 })
+
+  var second = restarted(first)
+  second.wait(1000)
+  expect second.outputs() == []
+  expect second.box.books.credit == 10 and second.box.tubes == [tube(5, 8, 50)]
+
+  second.refund()
+  expect second.collect() == [0, 0] and second.box.books.debts == 0
 }
 
 test "whenever the power is cut, the next box shows the same figures and keeps still" (day: Steps) {
@@ -20,7 +93,7 @@ test "whenever the power is cut, the next box shows the same figures and keeps s
   for step in day {
     _ = take_step(edit first, step)
 
-    var second = first.restarted()
+    var second = restarted(first)
     expect not second.box.is_busy()
     second.wait(20)
     expect second.outputs() == []
