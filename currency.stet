@@ -68,6 +68,11 @@ pub fn Currency.learn(
     self == old self
   }
 
+  // A coin that's already known isn't learned again, which would make it ambiguous.
+  claim if succeeds {
+    every known in old @denominations { not mostly_match(drops, threshold, known) }
+  }
+
   if drops.size < teaching.min_drops { fail :too_few_drops }
 
   var seen = List<Features>()
@@ -133,6 +138,11 @@ pub spec fn Currency.matches_only(self, coin: Features, value: Int) -> Bool {
 
 pub spec fn Currency.match_count(self, coin: Features) -> Int {
   @denominations.count(each => matches(coin, each))
+}
+
+spec fn mostly_match(drops: [List<Sample>], threshold: Threshold, known: Denomination) -> Bool {
+  2 * drops.count(drop => trace.features_of(drop, threshold) is some(coin) and matches(coin, known))
+    > drops.size
 }
 
 spec fn matches(coin: Features, denomination: Denomination) -> Bool {
