@@ -2,7 +2,6 @@
 
 ## Open questions
 - **Should the sorter wait for a stray to land?** Today it goes back when the credited coin's time is up, even if a stray is in it then, as happens in the simulator when a 2 comes loose 60 ms after a 20 goes in. If that could harm a real sorter, the box could start the wait again at each stray, and stay busy for longer.
-- **Should learning refuse a coin that's already known by another value?** Today it's learned, and every such coin then comes back as ambiguous. Refusing would catch that slip at once, but also rule out two real denominations that look alike.
 
 ## Rules that must always hold
 1. I get credit only for a coin that matches exactly one denomination and then passes the exit sensor going inward. I get its value, once.
@@ -13,6 +12,7 @@
 6. Every amount that's taken, returned or owed is reported.
 7. I'm never paid from a tube that a stray was seen heading for, until it has been restocked.
 8. A box that's started from an earlier one's figures owes me just what that one did, and its books balance.
+9. Teaching a coin that the box already knows doesn't spoil the currency.
 
 ## Other rules
 - A sale ends the visit: all the credit that's left is paid as change, the largest coins first. A price of 0 is allowed.
@@ -29,3 +29,4 @@
 - Debts are kept as one total, and each is reported when it arises. They're repaid by hand, never from the tubes, and then count as change, as refunds do.
 - No two denominations have the same value. Their windows may overlap, and a coin in the overlap comes back.
 - Learning is refused if a drop is unreadable, or if a feature varies among the drops by more than 15%. The caller can change that limit.
+- Learning is also refused if more than half of the drops match one known denomination, and names the earliest such one. The other refusals come first. Adding a saved denomination has no such check.

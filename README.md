@@ -86,7 +86,7 @@ A coin that was moving at the cut may be miscounted. One on its way in may earn 
 **The mechanism has to have a string cutter or a one-way flap.** Without one, a coin on a string can earn credit, be refunded from the tubes and then be pulled out. The box locks only after that, and not at all for a pull that only one reading sees.
 
 1. Provide the `Mechanism` port and measure its `Settings`. Both are in mechanism.stet.
-2. Record the coils while eight or more coins of one denomination roll past the shut gate, from as gently to as briskly as visitors will put them in, and call `currency.learn(value, drops, settings.threshold)` on a `Currency.new()`. Do that for each denomination. To skip it next time, keep `currency.denominations` and `add` them.
+2. Record the coils while eight or more coins of one denomination roll past the shut gate, from as gently to as briskly as visitors will put them in, and call `currency.learn(value, drops, settings.threshold)` on a `Currency.new()`. Do that for each denomination. If more than half of the drops match one that's already known, it fails with `:looks_like` and that coin's value. To skip teaching next time, keep `currency.denominations` and `add` them.
 3. Provide the `Journal` port, whose events are in journal.stet. The package saves nothing itself.
 4. Call `tick` at a steady rate, such as the simulator's 10,000 times a second. One task owns the box, and makes its other calls between ticks.
 
@@ -109,11 +109,12 @@ The proofs are about what the box is told by its sensors and settings, and what 
 - **Debts.** A sale leaves no debt unless a tube jams or spills a coin. A refund, or the rest of a payout after a jam, pays the most that any choice of coins in the working tubes could, unless there's a later jam or spill. Only the remainder is owed.
 - **Locking.** The box locks exactly when the beams show a passage that ends further out than it began, and only `unlock` unlocks it. Meanwhile it opens the gate for nothing, gives no credit, and refuses sales and refunds. A payout that has begun pays as much as it would have.
 - **Restarts.** A box that's started from another's figures has the same books, cashbox total, lock and tubes, and is idle. Figures are refused for just the two reasons above, so a box's own never are, and adding them up can't panic. Only `restock`, `empty_cashbox` and `unlock` change them without reporting an event. Saving them is your program's job.
+- **Learning.** Nothing is learned from drops of which more than half match one known denomination. A refusal for that reason is given only then, and names the earliest such denomination. Any refusal leaves the currency as it was.
 - **Running.** `tick`, `sell` and `refund` allocate no memory, and neither hang nor panic, unless your providers do. They do panic if a reading names a tube that doesn't exist, or if the takings outgrow an Int.
 
 ## What's only tested
 - Measuring a coin's features and speed, and telling whether its trace is readable. These are compared with plain versions, and the width and the gate's timing with coins whose true size and position are known.
-- The windows that learning makes, and which drops it refuses.
+- The windows that learning makes, its other refusals and their order, and that good drops are learned.
 - That the largest coins are paid first, which is compared with every way to pay.
 - The reason that's given for a returned coin, and that a suspect tube's report comes just once, right after its stray's.
 - That moving coins end up where the commands should send them: the gate is open when a coin arrives, fakes come back even when they're close to a good coin, each coin lands where the box counts it, and a stray isn't sent to the tube of a coin that's admitted after it. Generated days in the simulator compare the books with where the coins really are. No real hardware has been tried.

@@ -24,8 +24,12 @@ pub data Teaching {
   max_spread_percent: u8 = 15,
 }
 
-// An unreadable drop comes with its position in the list.
-pub type LearnError = already_known | too_few_drops | unreadable_drop(Size) | drops_disagree
+pub type LearnError =
+  | already_known
+  | too_few_drops
+  | unreadable_drop(Size)  // This is its position in the list.
+  | drops_disagree
+  | looks_like(Value)  // More than half of the drops match this denomination.
 
 LearnError is Shown {
   fn text(self) -> Text {
@@ -34,6 +38,7 @@ LearnError is Shown {
       :too_few_drops => "there are fewer drops than min_drops"
       :unreadable_drop(at) => "the drop at position {at} doesn't show exactly one coin"
       :drops_disagree => "the drops differ by more than max_spread_percent"
+      :looks_like(value) => "more than half of the drops match the known coin of value {value}"
     }
   }
 }
@@ -73,20 +78,38 @@ pub fn Currency.learn(
     every known in old @denominations { not mostly_match(drops, threshold, known) }
   }
 
+  // That refusal names the earliest such denomination, and isn't given for a smaller overlap.
+  claim if fails :looks_like(named) {
+    (old @denominations).first_where(known => mostly_match(drops, threshold, known))?.value == named
+  }
+
   if drops.size < teaching.min_drops { fail :too_few_drops }
 
   var seen = List<Features>()
   for at, drop in drops {
+    invariant seen.size == at
+      and every i in 0..at { trace.features_of(drops[i], threshold) == seen[i] }
+
     seen.push(trace.features_of(drop, threshold) else fail :unreadable_drop(at))
   }
 
-  @add(Denomination {
+  denomination = Denomination {
     value,
     core: window_around(seen.map(coin => coin.core), teaching),
     surface: window_around(seen.map(coin => coin.surface), teaching),
     width: window_around(seen.map(coin => coin.width), teaching),
     fill: window_around(seen.map(coin => coin.fill), teaching),
-  })
+  }
+
+  if @has(value) { fail :already_known }
+  for at, known in @denominations {
+    invariant every i in 0..at { not mostly_match(drops, threshold, @denominations[i]) }
+
+    prove seen.count(coin => known.admits(coin)) == matching_drops(drops, threshold, known)
+    if seen.count(coin => known.admits(coin)) > seen.size / 2 { fail :looks_like(known.value) }
+  }
+
+  @add(denomination)
 }
 
 fn window_around(readings: [Int], teaching: Teaching) -> Window fails LearnError {
@@ -141,8 +164,11 @@ pub spec fn Currency.match_count(self, coin: Features) -> Int {
 }
 
 spec fn mostly_match(drops: [List<Sample>], threshold: Threshold, known: Denomination) -> Bool {
-  2 * drops.count(drop => trace.features_of(drop, threshold) is some(coin) and matches(coin, known))
-    > drops.size
+  2 * matching_drops(drops, threshold, known) > drops.size
+}
+
+spec fn matching_drops(drops: [List<Sample>], threshold: Threshold, known: Denomination) -> Int {
+  drops.count(drop => trace.features_of(drop, threshold) is some(coin) and matches(coin, known))
 }
 
 spec fn matches(coin: Features, denomination: Denomination) -> Bool {

@@ -50,6 +50,39 @@ test "bad samples teach nothing" {
   expect currency == learned([(5, 1000)])
 }
 
+// Drops that agree, on either side of the top of the window that `drops(1000)` teaches.
+fn straddling(inside: Size, outside: Size) -> List<List<Sample>> {
+  List.filled(inside, drop(1116)) + List.filled(outside, drop(1117))
+}
+
+test "drops are learned unless more than half of them match a known denomination" {
+  var currency = learned([(5, 1000)])
+  expect currency.learn(20, straddling(5, each(3, 4)), threshold) fails :looks_like(5)
+  expect currency == learned([(5, 1000)])
+  expect currency.learn(20, straddling(4, each(4, 5)), threshold) succeeds
+}
+
+test "drops that are split evenly between two denominations are learned" {
+  var currency = learned([(5, 1000), (20, 1170)])
+  split = List.filled(4, drop(1100)) + List.filled(4, drop(1140))
+  expect currency.recognize(coin(1100)) == :one(5) and currency.recognize(coin(1140)) == :one(20)
+  expect currency.learn(2, split, threshold) succeeds
+}
+
+test "of several denominations that the drops match, the earliest known is named" {
+  // Five match the 20, and all eight match the 5.
+  var currency = learned([(50, 3000), (20, 1000), (5, 1100)])
+  expect currency.learn(2, straddling(5, 3), threshold) fails :looks_like(20)
+}
+
+test "the other refusals come before the one for a known coin" {
+  var currency = learned([(5, 1000), (20, 2000)])
+  expect currency.learn(each(5, 20), drops(1000), threshold) fails :already_known
+  expect currency.learn(2, drops(1000)[..7], threshold) fails :too_few_drops
+  expect currency.learn(2, drops(1000) + [drop(63)], threshold) fails :unreadable_drop(8)
+  expect currency.learn(each(2, 5), drops(1000) + [drop(2500)], threshold) fails :drops_disagree
+}
+
 test "a currency can be rebuilt from its denominations" {
   original = learned([(5, 1000), (20, 2000)])
   var rebuilt = Currency.new()

@@ -10,7 +10,9 @@ fn eight_drops(piece: Piece, speed: Speed = 0.5) -> List<List<Sample>> {
 
 test "a 20 is still credited after its drops were taught as a 25" {
   var currency = copy learned
-  currency.learn(25, eight_drops(:quill), simulator.settings.threshold) catch _ {}
+  expect currency.learn(25, eight_drops(:quill), simulator.settings.threshold) fails :looks_like(20)
+  expect currency.learn(20, eight_drops(:quill), simulator.settings.threshold) fails :already_known
+  expect currency.denominations == learned.denominations
 
   var rig = Rig.new([], currency: currency)
   rig.drop(:quill)
