@@ -1,6 +1,7 @@
 # Notes
 
 ## Open questions
+- **Should learning also refuse a window that covers the middle of a known one?** Rule 9 holds only if more than half of the drops match, since smaller overlaps are to be learned. A known coin that's flicked in at over 2 m/s is measured so coarsely that half of its drops can miss. In the simulator, 6 of 650 slips at 0 to 3 m/s were still learned, and could make every ordinary drop of that coin ambiguous. Refusing would catch those, but also some real look-alikes.
 - **Should the sorter wait for a stray to land?** Today it goes back when the credited coin's time is up, even if a stray is in it then, as happens in the simulator when a 2 comes loose 60 ms after a 20 goes in. If that could harm a real sorter, the box could start the wait again at each stray, and stay busy for longer.
 
 ## Rules that must always hold
@@ -12,7 +13,7 @@
 6. Every amount that's taken, returned or owed is reported.
 7. I'm never paid from a tube that a stray was seen heading for, until it has been restocked.
 8. A box that's started from an earlier one's figures owes me just what that one did, and its books balance.
-9. Teaching a coin that the box already knows doesn't spoil the currency.
+9. Teaching a coin that the box already knows doesn't spoil the currency. The first open question has the limit of that.
 
 ## Other rules
 - A sale ends the visit: all the credit that's left is paid as change, the largest coins first. A price of 0 is allowed.
