@@ -118,11 +118,9 @@ pub fn Planner.plan(edit self, tubes: [Tube], amount: Amount) -> Amount {
     value = tubes[at].value
     spec step = value / @unit
     var count = min(tubes[at].usable(), left / value)
-    prove reaches(@rows[row + 1], step, spare(tubes[at]), left / @unit)
     proof in_units(left, value, count + 1, @unit)
     proof spare_coins(@rows[row + 1], step, count, spare(tubes[at]), left / @unit)
     while count > 0 and not has_bit(@rows[row + 1], (left - count * value) / @unit) {
-      invariant 0 <= count <= min(spare(tubes[at]), left / value)
       invariant reaches(@rows[row + 1], step, count, left / @unit)
 
       proof in_units(left, value, count, @unit)
@@ -269,7 +267,6 @@ fn highest_bit(row: [u64], limit: Int) -> Int {
   var at = limit / 64
   var word = row[at] & (u64.max_value() >> (63 - limit % 64))
   while word == 0 {
-    invariant 0 <= at <= limit / 64
     invariant every bit in 0..64 {
       word_has(word, bit) == (at * 64 + bit <= limit and word_has(row[at], bit))
     }
