@@ -1,8 +1,7 @@
 # Notes
 
 ## Open questions
-- **Should learning also refuse a window that covers the middle of a known one?** Rule 9 holds only if more than half of the drops match, since smaller overlaps are to be learned. A known coin that's flicked in at over 2 m/s is measured so coarsely that half of its drops can miss. In the simulator, 6 of 650 slips at 0 to 3 m/s were still learned, and could make every ordinary drop of that coin ambiguous. Refusing would catch those, but also some real look-alikes.
-- **Should the sorter wait for a stray to land?** Today it goes back when the credited coin's time is up, even if a stray is in it then, as happens in the simulator when a 2 comes loose 60 ms after a 20 goes in. If that could harm a real sorter, the box could start the wait again at each stray, and stay busy for longer.
+None.
 
 ## Rules that must always hold
 1. I get credit only for a coin that matches exactly one denomination and then passes the exit sensor going inward. I get its value, once.
@@ -13,16 +12,25 @@
 6. Every amount that's taken, returned or owed is reported.
 7. I'm never paid from a tube that a stray was seen heading for, until it has been restocked.
 8. A box that's started from an earlier one's figures owes me just what that one did, and its books balance.
-9. Teaching a coin that the box already knows doesn't spoil the currency. The first open question has the limit of that.
+9. Teaching a coin that the box already knows doesn't spoil the currency, as long as more than half of the drops match it.
+10. Once the box has taken my coin toward a charge, neither its sale nor the refund that calls it off leaves me owed, unless a tube jams, spills or turns suspect.
+11. A charge is sold at most once, at its own price, and never after it's called off.
+12. A good coin that passes a charge's test isn't turned away for want of change. The test counts the coin as credited, and as being where it would be sent. The working tubes must then hold the exact change if the credit covers the price, or else exactly the whole credit.
 
 ## Other rules
 - A sale ends the visit: all the credit that's left is paid as change, the largest coins first. A price of 0 is allowed.
-- One coin moves at a time. While one is on its way in or out, other coins come back, and sales, refunds, restocking and emptying the cashbox are refused as busy.
+- One coin moves at a time. While one is on its way in or out, other coins come back, and charges, sales, refunds, restocking and emptying the cashbox are refused as busy.
 - A good coin also comes back if it may be too fast for the gate, if it closely follows a stray or a coin that was turned away, or if the exit sensor is blocked. If something closely follows it, the gate shuts and it may come back too.
 - A coin that's admitted but isn't seen to pass in time earns nothing, and is reported with its value. It may have come back, or be stuck inside. If it passes later, it's a stray, which isn't counted and goes wherever the sorter leads. If another coin is due then, it's taken for that one.
 - A stray that passes while the sorter leads to a tube, up to and including the tick on which it's sent back, makes that tube suspect. The tube is reported once, right after the stray. Its count and the credit stay, and the box doesn't lock.
-- Anything that passes the exit sensor outward locks the box, however fast it goes, as long as two readings show its direction. A pull that only one reading sees doesn't. A locked box takes no coins and starts no sales or refunds until an attendant unlocks it. The credit stays, and a payout that has begun is finished.
-- A good coin is accepted even if the tubes couldn't refund it. If the visitor then asks for a refund, what the tubes can't pay becomes a debt.
+- The sorter goes back when the credited coin's time is up, even if a stray is in it then.
+- Anything that passes the exit sensor outward locks the box, however fast it goes, as long as two readings show its direction. A pull that only one reading sees doesn't. A locked box takes no coins and starts no charges, sales or refunds until an attendant unlocks it. The credit stays, and a payout that has begun is finished.
+- With no charge open, a good coin is accepted even if the tubes couldn't refund it. If the visitor then asks for a refund, what the tubes can't pay becomes a debt. A box that's set up to take coins only toward a charge returns the coin instead.
+- A charge is refused if the box is locked, or else busy, or else has a charge open. An open charge also refuses a sale and restocking, right after busy. If the credit already covers the price, it's an ordinary sale, and no charge opens.
+- A coin that fails a charge's test comes back, and is reported with its value. That reason, and that no charge is open, come after all the others.
+- Once a coin covers a charge, nothing is due and no denomination is shown as passing. The box makes the sale on the tick that the sorter is sent back. If the exact change has gone by then, even on that tick, it calls the charge off and starts a refund.
+- A charge has no time limit, even if no coin would pass. A refund that isn't refused calls it off before paying anything, and locking does so right after the passage outward is reported. It's reported once, with its price.
+- A charge's credit outlasts locking and a restart, but the charge doesn't, and a restart doesn't report that. It's then ordinary credit, so if it had covered the price, refunding it can leave a debt.
 - A coin goes to the first tube of its value that has room and isn't jammed or suspect, or else to the cashbox.
 - A tube that gives no coin in time is jammed, and neither pays nor takes coins until it's restocked. The sale stands. A coin that falls after that is reported as the library's loss, and reduces neither the change nor a debt.
 - A coin that falls unasked from a working tube is the library's loss too. If a payout needed it, what the tubes then can't pay becomes a debt.
@@ -30,4 +38,4 @@
 - Debts are kept as one total, and each is reported when it arises. They're repaid by hand, never from the tubes, and then count as change, as refunds do.
 - No two denominations have the same value. Their windows may overlap, and a coin in the overlap comes back.
 - Learning is refused if a drop is unreadable, or if a feature varies among the drops by more than 15%. The caller can change that limit.
-- Learning is also refused if more than half of the drops match one known denomination, and names the earliest such one. The other refusals come first. Adding a saved denomination has no such check.
+- Learning is also refused if more than half of the drops match one known denomination, and names the earliest such one. The other refusals come first. A smaller overlap is learned, even if that makes a known coin ambiguous. Adding a saved denomination has no such check.

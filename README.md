@@ -85,6 +85,8 @@ A coin that was moving at the cut may be miscounted. One on its way in may earn 
 ## With your own mechanism
 **The mechanism has to have a string cutter or a one-way flap.** Without one, a coin on a string can earn credit, be refunded from the tubes and then be pulled out. The box locks only after that, and not at all for a pull that only one reading sees.
 
+**The sorter has to bear moving on a stray.** It's sent back when the credited coin's time is up, even if another coin is in it then.
+
 1. Provide the `Mechanism` port and measure its `Settings`. Both are in mechanism.stet.
 2. Record the coils while eight or more coins of one denomination roll past the shut gate, from as gently to as briskly as visitors will put them in, and call `currency.learn(value, drops, settings.threshold)` on a `Currency.new()`. Do that for each denomination. If more than half of the drops match one that's already known, it fails with `:looks_like` and that coin's value. A smaller overlap is learned, and a known coin that's flicked in very fast can pass for one, so try each coin afterward. To skip teaching next time, keep `currency.denominations` and `add` them.
 3. Provide the `Journal` port, whose events are in journal.stet. The package saves nothing itself.
