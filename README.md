@@ -56,6 +56,8 @@ A tube is *jammed* if it gives no coin in time. It's *suspect* if a stray passes
 
 The beams can't show every swap. Two coins may pass touching, or a stuck coin may pass in place of an admitted one that comes back, or that follows only after the sorter has gone back. A wrong coin can then land in a tube that stays in use, and be paid as change.
 
+To try a stray in the simulator, call `machine.loosen(piece)`. The simulator panics at any slip in sorting, unless you make it with `Machine.new(tubes, is_lenient: true)`. It then lets off a wrong or overfull tube, and a sorter that's late or moves on a coin, from `loosen` until its track is empty. Pushing a tube that holds a wrong coin always panics.
+
 ## After a power cut
 The package stores nothing, so your program has to save `box.figures()`. That's a record of plain values: the five accounts, the cashbox total, the lock, and the tubes, including which are jammed or suspect.
 

@@ -1,9 +1,7 @@
 // A simulated mechanism and an invented currency, for trying the driver without hardware.
 //
 // Distances are in millimeters from the front coil, and a tick is a tenth of a millisecond. The
-// simulator panics if the driver does what would damage a real mechanism or mix up its coins. A
-// coin that comes loose can upset the sorting through no fault of the driver's, so that's let off,
-// but paying from a tube that then holds a wrong coin isn't.
+// simulator panics if the driver does what would damage a real mechanism or mix up its coins.
 
 pub module
 
@@ -72,7 +70,8 @@ type Stroke { tube: Size, ticks_left: Int }
 pub type Machine {
   rng: random.Rng,
   rolling: List<Rolling> = [],  // The coin that went in first comes first.
-  is_upset: Bool = false,       // A coin has come loose since the track was last empty.
+  is_lenient: Bool,
+  is_upset: Bool = false,  // It's lenient, and a coin has come loose since the track was empty.
   is_gate_opening: Bool = false,
   gate_position: Int = 0,  // From 0, which is shut, to gate_travel_ticks.
   route: Route = :cashbox,
@@ -85,9 +84,13 @@ pub type Machine {
 }
 
 // The same seed always gives the same noise and the same coins.
-pub fn Machine.new(tubes: [Tube], seed: Int = 0) -> Machine {
+//
+// A coin that comes loose can upset the sorting through no fault of the driver's. A lenient machine
+// lets that off until its track is empty, but still panics if a tube with a wrong coin is pushed.
+pub fn Machine.new(tubes: [Tube], seed: Int = 0, is_lenient: Bool = false) -> Machine {
   Machine {
     rng: random.new(seed),
+    is_lenient,
     stacks: tubes.map(tube => Stack {
       value: tube.value,
       capacity: tube.capacity,
@@ -130,7 +133,7 @@ pub fn Machine.insert(edit self, piece: Piece, speed: Speed = 0.5) {
 pub fn Machine.loosen(edit self, piece: Piece) {
   coin = Rolling { ..@new_coin(piece, 0.5), at: gate_at, is_past_gate: true }
   @rolling.insert(@rolling.count(other => other.at > gate_at), coin)
-  @is_upset = true
+  @is_upset = @is_lenient
 }
 
 fn Machine.new_coin(edit self, piece: Piece, speed: Speed) -> Rolling {

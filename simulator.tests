@@ -1,3 +1,6 @@
+import runtime
+import sim
+import tasks
 import ./currency { Match }
 import ./trace
 
@@ -26,8 +29,8 @@ test "a coin that meets an open gate passes the beams, and goes where the sorter
   expect machine.coins_in(0) == 1 and machine.cup == []
 }
 
-test "a coin that comes loose can land in the wrong tube, until that's restocked" {
-  var machine = Machine.new([Tube { value: 20, capacity: 9, count: each(0, 9) }])
+test "a lenient machine lets a loose coin land in the wrong tube, until that's restocked" {
+  var machine = Machine.new([Tube { value: 20, capacity: 9, count: each(0, 9) }], is_lenient: true)
   with Mechanism = edit machine { Mechanism.set_sorter(:tube(0)) }
   machine.loosen(:dot)
   _ = run(edit machine, 5000)
@@ -35,6 +38,50 @@ test "a coin that comes loose can land in the wrong tube, until that's restocked
 
   machine.restock(0, 1)
   expect not machine.stacks[0].is_mixed
+}
+
+table Slip   | message: Str {
+  wrong_tube | "a coin went into the wrong tube"
+  overflow   | "a tube overflowed"
+  late       | "the sorter was late"
+  hit        | "the sorter hit a coin"
+}
+
+fn slip_on_loose_coin(slip: Slip, take machine: Machine) -> Machine {
+  machine.loosen(if slip is :wrong_tube { :dot } else { :quill })
+  if slip is :overflow { machine.restock(0, 9) }
+  moves_at = match slip {
+    :wrong_tube | :overflow => gate_at
+    :late => sorter_at - 1.0
+    :hit => sorter_at
+  }
+
+  while machine.rolling[0].leading_edge() < moves_at { _ = machine.step() }
+  with Mechanism = edit machine { Mechanism.set_sorter(:tube(0)) }
+  _ = run(edit machine, 5000)
+  machine
+}
+
+const one_quill: List<Tube> = [Tube { value: 20, capacity: 9, count: 1 }]
+
+test "a slip in sorting a loose coin is let off only if the program asks" {
+  sim.allow_panics(1)
+  slip = each(Slip.all)
+  expect tasks.isolated(() => slip_on_loose_coin(slip, Machine.new(one_quill))) fails _
+  expect runtime.last_stop()?.message == slip.message
+
+  lenient = slip_on_loose_coin(slip, Machine.new(one_quill, is_lenient: true))
+  expect lenient.coins_in(0) == if slip is :overflow { 10 } else { 2 }
+}
+
+test "even a lenient machine panics if a mixed tube is pushed" {
+  sim.allow_panics(1)
+  expect tasks.isolated(() => {
+    var machine = slip_on_loose_coin(:wrong_tube, Machine.new(one_quill, is_lenient: true))
+    with Mechanism = edit machine { Mechanism.push(0) }
+  }) fails _
+
+  expect runtime.last_stop()?.message == "a tube that holds a wrong coin was pushed"
 }
 
 test "a tube that starts out jammed has a coin caught in it" {

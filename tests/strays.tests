@@ -1,12 +1,14 @@
 // What becomes of a tube that a stray may have landed in.
 
 import coinbox { Route, Settings, Tube }
+import coinbox/simulator { Machine }
 import ./probe { Output, Probe, settings }
 import ./rig { Rig, tube }
 import ./steps { Steps, stock, take_step }
 
 test "a 2 that comes loose ahead of a 20 isn't paid out as a 20" {
   var rig = Rig.new([tube(20, 3, 50), tube(5, 9, 50)])
+  rig.machine = Machine.new(rig.box.tubes, is_lenient: true)
   rig.machine.insert(:quill, 0.5)
   rig.run(600)
   rig.machine.loosen(:dot)
