@@ -127,6 +127,7 @@ fn CoinBox.watch_exit(edit self, beams: Beams) {
       if @phase is :admitting(_, value) { @give_up_on_coin(value) }
       @is_locked = true
       @books.post(:pulled_back)
+      @call_off_charge()
     }
   }
 }
@@ -156,6 +157,7 @@ fn CoinBox.finish_sorting(edit self) {
   Mechanism.set_sorter(:cashbox)
   @route = :cashbox
   @phase = :idle
+  if @charge is some(price) and price <= @books.credit { @settle_charge(price) }
 }
 
 fn CoinBox.give_up_on_coin(edit self, value: Value) {

@@ -2,7 +2,7 @@
 
 part of coinbox
 
-pub type ServiceError = busy | over_capacity | more_than_owed
+pub type ServiceError = busy | over_capacity | more_than_owed | charge_open
 
 ServiceError is Shown {
   fn text(self) -> Text {
@@ -10,6 +10,7 @@ ServiceError is Shown {
       :busy => "a coin is on its way in or out"
       :over_capacity => "the tube can't hold that many coins"
       :more_than_owed => "the amount is more than the debts"
+      :charge_open => "a charge is open"
     }
   }
 }
@@ -18,7 +19,7 @@ ServiceError is Shown {
 pub fn CoinBox.restock(edit self, tube: Size, count: Size) fails ServiceError {
   require tube < @tubes.size
   spec was = old @tubes[tube]
-  claim fails == (old @phase is not :idle or count > was.capacity)
+  claim fails == (old @phase is not :idle or old @charge is not none or count > was.capacity)
   claim @tubes
     == if fails {
       old @tubes
@@ -32,6 +33,7 @@ pub fn CoinBox.restock(edit self, tube: Size, count: Size) fails ServiceError {
     }
 
   if @is_busy() { fail :busy }
+  if @charge is not none { fail :charge_open }
   if count > @tubes[tube].capacity { fail :over_capacity }
   @tubes[tube].count = u8(count)
   @tubes[tube].is_jammed = false

@@ -5,7 +5,7 @@
 
 pub module
 
-part acceptor, attendant, journal, mechanism, payout, restart
+part acceptor, attendant, charge, journal, mechanism, payout, restart
 
 import ./books
 import ./change
@@ -48,6 +48,9 @@ pub type CoinBox {
 
   // A coin was pulled back out, so the credit can't be trusted until an attendant has looked.
   pub readonly is_locked: Bool = false,
+
+  // The price of the charge that's open, if one is.
+  pub readonly charge: Amount? = none,
 
   scanner: trace.Scanner,
   exit: exit_sensor.ExitSensor,

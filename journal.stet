@@ -21,6 +21,7 @@ pub type Event =
   | jammed(Size)  // This tube gave no coin, and is now out of use.
   | suspect(Size)  // The stray that was just reported was heading for this tube, now out of use.
   | spilled(Value)  // A coin fell unasked, such as from a jam. It's the library's loss.
+  | called_off(Amount)  // The charge of this price is over, and wasn't sold.
 
 pub type Rejection =
   | unreadable  // It wasn't one coin, rolling forward.
@@ -44,7 +45,8 @@ spec fn is_reported(before: Books, after: Books, reports: [CallOf<Journal.record
 spec fn CoinBox.has_grounds_for(self, event: Event, reading: Reading) -> Bool {
   match event {
     :credited(_) | :paid(_) | :owed(_) => true
-    :sold(_) | :repaid(_) => false
+    :repaid(_) => false
+    :sold(price) | :called_off(price) => @charge == price
     :returned(value, reason) => (value is none) == (reason is :unreadable | :unknown | :ambiguous)
     :unconfirmed(value) => @phase is :admitting(_, due) and due == value
     :stray_coin => @sees_stray(reading.beams)

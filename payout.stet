@@ -5,7 +5,7 @@
 
 part of coinbox
 
-pub type Refusal = locked | busy | not_enough_credit | no_exact_change
+pub type Refusal = locked | busy | not_enough_credit | no_exact_change | charge_open
 
 Refusal is Shown {
   fn text(self) -> Text {
@@ -14,6 +14,7 @@ Refusal is Shown {
       :busy => "a coin is on its way in or out"
       :not_enough_credit => "the price is more than the credit"
       :no_exact_change => "the tubes can't pay the exact change"
+      :charge_open => "a charge is open"
     }
   }
 }
@@ -42,6 +43,8 @@ pub fn CoinBox.sell(edit self, price: Amount) fails Refusal uses Journal, Mechan
     fails :locked
   } else if old @phase is not :idle {
     fails :busy
+  } else if old @charge is not none {
+    fails :charge_open
   } else if price > old @books.credit {
     fails :not_enough_credit
   } else if not change.holds_exactly(old @tubes, old @books.credit - price) {
@@ -59,6 +62,7 @@ pub fn CoinBox.sell(edit self, price: Amount) fails Refusal uses Journal, Mechan
   claim never uses Mechanism.push except [CoinBox.push]
 
   @check_ready()
+  if @charge is not none { fail :charge_open }
   if price > @books.credit { fail :not_enough_credit }
   if not @can_pay(@books.credit - price) { fail :no_exact_change }
 
@@ -66,7 +70,7 @@ pub fn CoinBox.sell(edit self, price: Amount) fails Refusal uses Journal, Mechan
   @pay_from_plan()
 }
 
-// Starts to pay back the credit. Whatever the tubes can't pay becomes a debt.
+// Calls off any charge, and starts to pay back the credit. What the tubes can't pay becomes a debt.
 pub fn CoinBox.refund(edit self) fails Refusal uses Journal, Mechanism {
   claim fails == (old @is_locked or old @phase is not :idle)
   claim if fails { identical(self, old self) and Mechanism.push never called }
@@ -75,6 +79,7 @@ pub fn CoinBox.refund(edit self) fails Refusal uses Journal, Mechanism {
   claim never uses Mechanism.push except [CoinBox.push]
 
   @check_ready()
+  @call_off_charge()
   @pay_next_coin()
 }
 

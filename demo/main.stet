@@ -24,6 +24,7 @@ fn describe(event: Event) -> Text {
     :jammed(tube) => "tube {tube} jammed"
     :suspect(tube) => "tube {tube} may hold a wrong coin"
     :spilled(value) => "{value} fell from a tube unasked"
+    :called_off(price) => "called off the charge of {price}"
   }
 }
 

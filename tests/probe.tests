@@ -31,10 +31,10 @@ Recorder is Journal {
   fn record(edit self, event: Event) { @outputs.push(:report(event)) }
 }
 
-// Its coins are worth 2, 5 and 20, and differ only in their cores, which read 100 times that.
+// Its coins are worth what the simulator's are. Only their cores differ, and read 100 times that.
 fn currency() -> Currency {
   wide = Window { low: 0, high: 9999 }
-  values: List<Value> = [2, 5, 20]
+  values: List<Value> = [2, 5, 20, 50, 100]
   var known = Currency.new()
   for value in values {
     core = Window { low: value * 100, high: value * 100 }
@@ -103,6 +103,10 @@ pub fn Probe.collect(edit self) -> List<Size> {
 
 pub fn Probe.sell(edit self, price: Amount) {
   with Mechanism, Journal = edit @recorder { @box.sell(price) }
+}
+
+pub fn Probe.open_charge(edit self, price: Amount) {
+  with Mechanism, Journal = edit @recorder { @box.open_charge(price) }
 }
 
 pub fn Probe.refund(edit self) {
