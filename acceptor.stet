@@ -54,19 +54,20 @@ fn CoinBox.decide(edit self, coin: trace.Coin) {
     :ambiguous => return @turn_away(none, :ambiguous)
   }
 
-  if @reason_to_reject(coin) is some(reason) { return @turn_away(value, reason) }
+  if @reason_to_reject(value, coin) is some(reason) { return @turn_away(value, reason) }
 
   Mechanism.set_gate(true)
   @begin(:admitting(coin.features, value), @settings.passage_ticks)
   @is_gate_open = true
 }
 
-fn CoinBox.reason_to_reject(self, coin: trace.Coin) -> Rejection? {
+fn CoinBox.reason_to_reject(edit self, value: Value, coin: trace.Coin) -> Rejection? {
   if @is_locked { return :locked }
   if @is_busy() { return :busy }
   if @approach_ticks_left > 0 or @stray_ticks_left > 0 { return :crowded }
   if not @exit.is_clear() { return :exit_blocked }
   if ticks_to_gate(coin, @settings) < @settings.gate_ticks { return :too_fast }
+  if @charge is some(price) and not @could_settle_with(value, price) { return :no_exact_change }
   none
 }
 
@@ -139,7 +140,7 @@ fn CoinBox.take_coin(edit self, value: Value) {
 
   @shut_gate()
   @begin(:sorting, @settings.sorter_ticks)
-  if @tubes.find_where(tube => tube.has_room_for(value)) is some(at) {
+  if @tube_for(value) is some(at) {
     Mechanism.set_sorter(:tube(at))
     @route = :tube(at)
     @tubes[at].count += 1
@@ -148,6 +149,11 @@ fn CoinBox.take_coin(edit self, value: Value) {
   }
 
   @books.post(:credited(value))
+}
+
+// The tube that such a coin would be sent to, or none for the cashbox.
+fn CoinBox.tube_for(self, value: Value) -> Size? {
+  @tubes.find_where(tube => tube.has_room_for(value))
 }
 
 // The sorter rests on the cashbox, to keep stray coins out of the tubes.

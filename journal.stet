@@ -28,10 +28,11 @@ pub type Rejection =
   | unknown     // It matches no denomination.
   | ambiguous   // It matches more than one.
   | locked
-  | busy          // Another coin is on its way in or out.
-  | crowded       // It's too close behind a coin that was turned away, or behind a stray.
-  | exit_blocked  // A beam is broken, so its passage couldn't be confirmed.
-  | too_fast      // The gate couldn't open in time.
+  | busy             // Another coin is on its way in or out.
+  | crowded          // It's too close behind a coin that was turned away, or behind a stray.
+  | exit_blocked     // A beam is broken, so its passage couldn't be confirmed.
+  | too_fast         // The gate couldn't open in time.
+  | no_exact_change  // With it, the tubes couldn't pay the charge's change, or refund the credit.
 
 // These reports add up to the whole difference between the two sets of books.
 spec fn is_reported(before: Books, after: Books, reports: [CallOf<Journal.record>]) -> Bool {

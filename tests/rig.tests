@@ -46,6 +46,10 @@ pub fn Rig.sell(edit self, price: Amount) {
   with Mechanism = edit @machine, Journal = edit @recorder { @box.sell(price) }
 }
 
+pub fn Rig.open_charge(edit self, price: Amount) {
+  with Mechanism = edit @machine, Journal = edit @recorder { @box.open_charge(price) }
+}
+
 pub fn Rig.refund(edit self) {
   with Mechanism = edit @machine, Journal = edit @recorder { @box.refund() }
 }
