@@ -68,6 +68,7 @@ fn CoinBox.reason_to_reject(edit self, value: Value, coin: trace.Coin) -> Reject
   if not @exit.is_clear() { return :exit_blocked }
   if ticks_to_gate(coin, @settings) < @settings.gate_ticks { return :too_fast }
   if @charge is some(price) and not @could_settle_with(value, price) { return :no_exact_change }
+  if @charge is none and @settings.needs_charge { return :no_charge_open }
   none
 }
 

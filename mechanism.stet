@@ -36,7 +36,7 @@ pub data Reading {
 pub type Ticks = u32 where it > 0
 pub type Distance = u16 where it > 0
 
-// A mechanism's sizes and timings.
+// A mechanism's sizes and timings, and when it takes coins.
 pub data Settings {
   threshold: Threshold,
 
@@ -58,6 +58,9 @@ pub data Settings {
 
   // The longest that a coin takes to fall after a push. After that, its tube counts as jammed.
   payout_ticks: Ticks,
+
+  // Whether a good coin comes back unless a charge is open.
+  needs_charge: Bool = false,
 }
 
 // Whether the gate has been told to be open, after these calls.

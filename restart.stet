@@ -40,7 +40,8 @@ pub fn CoinBox.figures(self) -> Figures {
   }
 }
 
-// The box starts idle, so what was left of a payout is credit.
+// The box starts idle and with no charge, so what was left of a payout or paid toward a charge is
+// credit.
 pub fn CoinBox.restart(take currency: Currency, figures: Figures, settings: Settings) -> CoinBox
     fails RestartError uses nothing {
   claim if figures.accepted != figures.sales + figures.change + figures.credit + figures.debts {

@@ -1,6 +1,7 @@
 // Which coins are taken toward a charge.
 
-import coinbox { Figures, Settings, Tube }
+import coinbox { CoinBox, Figures, Settings, Tube }
+import coinbox/simulator
 import ./probe { Probe, settings }
 import ./rig { Rig, tube }
 
@@ -103,9 +104,30 @@ test "credit from before the charge has to be refundable too" {
   expect probe.box.acceptable_coins() == [20]
 }
 
-test "want of change is the last reason for a coin to come back" {
-  var probe = Probe.new([], Settings { ..settings, gate_ticks: 99 })
-  probe.open_charge(30)
+test "a box can take coins only toward a charge, which doesn't outlast a restart" {
+  strict = Settings { ..simulator.settings, needs_charge: true }
+  var rig = Rig.new([tube(5, 9, 50)])
+  rig.box = CoinBox.new(rig.box.currency, rig.box.tubes, strict)
+  rig.drop(:quill)
+  rig.drop(:washer)
+  rig.open_charge(30)
+  rig.drop(:quill)
+  expect rig.events() == [:returned(20, :no_charge_open), :returned(none, :unknown), :credited(20)]
+
+  rig.box = CoinBox.restart(rig.box.currency, rig.box.figures(), strict)
+  expect rig.box.books.credit == 20 and rig.box.charge is none
+  rig.drop(:comma)
+  expect rig.events() == [:returned(5, :no_charge_open)]
+
+  rig.open_charge(30)
+  expect rig.box.amount_due() == 10
+  for _ in 0..3 { rig.drop(:comma) }
+  expect rig.events() == [:credited(5), :credited(5), :sold(30), :returned(5, :no_charge_open)]
+}
+
+test "want of change or of a charge is the last reason for a coin to come back" {
+  var probe = Probe.new([], Settings { ..settings, gate_ticks: 99, needs_charge: true })
+  if each(true, false) { probe.open_charge(30) }
   probe.roll(100)
   expect probe.outputs() == [:report(:returned(100, :too_fast))]
 }

@@ -50,8 +50,8 @@ pub fn Probe.new(tubes: [Tube], timings: Settings = settings) -> Probe {
   Probe { box: CoinBox.new(currency(), tubes, timings) }
 }
 
-pub fn Probe.restart(figures: Figures) -> Probe {
-  Probe { box: CoinBox.restart(currency(), figures, settings) }
+pub fn Probe.restart(figures: Figures, timings: Settings = settings) -> Probe {
+  Probe { box: CoinBox.restart(currency(), figures, timings) }
 }
 
 // Returns what the box has done since the last call.

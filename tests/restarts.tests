@@ -52,6 +52,14 @@ test "a box carries on from the figures that it's given" {
   expect probe.box.empty_cashbox() == 100
 }
 
+test "figures that were saved before there were charges still load" {
+  text = `{"figures":{"accepted":200,"sales":90,"change":50,"credit":20,"debts":40,"cashbox":100,`
+    + `"is_locked":true,"tubes":[`
+    + `{"value":5,"capacity":50,"count":2,"is_jammed":false,"is_suspect":true},`
+    + `{"value":5,"capacity":50,"count":9,"is_jammed":false,"is_suspect":false}]}}`
+  expect json.decode<Saved>(text).figures == yesterday
+}
+
 test "figures are refused if they don't balance, or else if the cashbox is too much" {
   expect Probe.restart(Figures { ..yesterday, accepted: each(199, 201) }) fails :unbalanced
   expect Probe.restart(Figures { ..yesterday, accepted: 201, cashbox: 202 }) fails :unbalanced
