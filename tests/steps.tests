@@ -18,6 +18,7 @@ pub type Step =
   | fall(Position)
   | wait(Few)
   | sell(Price)
+  | open_charge(Price)
   | refund
   | repay(Price)
   | restock(Position, Few)
@@ -45,6 +46,7 @@ pub fn take_step(edit probe: Probe, step: Step) -> Bool {
     :fall(at) => probe.feed(Reading { fallen_from: at })
     :wait(ticks) => probe.wait(ticks)
     :sell(price) => probe.sell(price) catch _ { return false }
+    :open_charge(price) => probe.open_charge(price) catch _ { return false }
     :refund => probe.refund() catch _ { return false }
     :repay(amount) => probe.repay(amount) catch _ { return false }
     :restock(at, count) => probe.box.restock(at, count) catch _ { return false }
