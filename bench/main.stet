@@ -1,6 +1,8 @@
-// Times a tick, and the planning of change from full tubes.
+// Times a tick, the planning of change from full tubes, and the slowest tick of a charge.
 
-import coinbox { CoinBox, Event, Journal, Mechanism, Reading, Route, Tube, Value }
+import coinbox {
+  CoinBox, Currency, Denomination, Event, Figures, Journal, Mechanism, Reading, Route, Tube, Value,
+}
 import coinbox/simulator { Machine, Piece }
 import extra/timing
 
@@ -43,6 +45,54 @@ fn full_tubes(values: [Value]) -> List<Tube> {
   values.map(value => Tube { value, capacity: 255, count: 255 })
 }
 
+// The same coins, with values near 65,535.
+fn revalued(currency: Currency) -> Currency {
+  var dearer = Currency.new()
+  for at, each in currency.denominations {
+    dearer.add(Denomination { ..each, value: Value(65_535 - at) })
+  }
+
+  dearer
+}
+
+// A plan costs most when it's for all that the tubes hold. So the first coin brings the credit to
+// just that, the second comes back, and then a refund begins. Returns the time of each tick.
+fn time_largest_charge(fresh: CoinBox) -> List<Duration> {
+  stock = fresh.tubes.sum(tube => Int(tube.value) * tube.count)
+  credit = stock - fresh.currency.denominations[0].value
+  figures = Figures { ..fresh.figures(), accepted: credit, credit }
+  var box = CoinBox.restart(fresh.currency, figures, simulator.settings)
+  var machine = Machine.new(fresh.tubes), times = List<Duration>()
+
+  with Mechanism = edit machine, Journal = (Nothing {}) { box.open_charge(2 * stock) }
+  for _ in 0..2 {
+    machine.insert(:dot)
+    times.append(time_half_a_second(edit box, edit machine))
+  }
+
+  with Mechanism = edit machine, Journal = (Nothing {}) { box.refund() }
+  times.append(time_half_a_second(edit box, edit machine))
+  if box.books.accepted != stock or box.books.change == 0 { panic("the visit went otherwise") }
+  times
+}
+
+fn time_half_a_second(edit box: CoinBox, edit machine: Machine) -> List<Duration> {
+  List.filled_by(simulator.ticks_per_second / 2, _ => {
+    reading = machine.step()
+    start = Clock.monotonic()
+    with Mechanism = edit machine, Journal = (Nothing {}) { box.tick(reading) }
+    Clock.monotonic() - start
+  })
+}
+
+// Each tick's time is its median over several visits, which leaves out the system's interruptions.
+fn slowest_tick(fresh: CoinBox) -> Duration {
+  var visits = List<List<Duration>>()
+  for _ in 0..9 { visits.push(time_largest_charge(fresh)) }
+  medians = List.filled_by(visits[0].size, at => visits.map(times => times[at]).sorted()[4])
+  medians.max() else panic("a visit has ticks")
+}
+
 fn main() {
   currency = simulator.learn_currency()
   var box = CoinBox.new(currency, [], simulator.settings)
@@ -71,4 +121,9 @@ fn main() {
   })
 
   Console.print(report.text())
+
+  one_of_each = CoinBox.new(currency, full_tubes([2, 5, 20, 50, 100]), simulator.settings)
+  at_limits = CoinBox.new(revalued(currency), huge.tubes, simulator.settings)
+  Console.print("the slowest tick of a charge: {slowest_tick(one_of_each)}")
+  Console.print("the same, with coins near 65,535: {slowest_tick(at_limits)}")
 }
