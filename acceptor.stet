@@ -38,6 +38,13 @@ fn CoinBox.decide(edit self, coin: trace.Coin) {
       }
   }
 
+  // A coin that passes a charge's test isn't turned away for want of change.
+  claim before Journal.record(event) {
+    if event is :returned(some(known), :no_exact_change) {
+      old @charge is not none and not (old self).passes(known)
+    }
+  }
+
   claim @books == old @books and @tubes == old @tubes
   claim Journal.record.calls.count(call => is_answer(call.args.event)) == Int(@phase == old @phase)
   claim if (old self).should_admit(coin) {
@@ -95,13 +102,19 @@ fn CoinBox.watch_exit(edit self, beams: Beams) {
   }
 
   claim if (old self).sees_stray(beams) { (old self).reports_suspect_tube() }
-  claim if is_pulled { Journal.record(:pulled_back) called }
+  claim if is_pulled {
+    Journal.record(:pulled_back) called and (old self).reports_called_off()
+  }
+
+  claim @charge == if is_pulled { none } else { old @charge }
   claim if old @phase is :admitting(_, value) and (old @exit).confirms(beams) {
     @books.accepted == old @books.accepted + value
+      and @books.credit == old @books.credit + value
       and @books.debts == old @books.debts
       and @has_stored(value, old self)
   } else {
     @books == old @books
+      and (@tubes == old @tubes or ((old self).sees_stray(beams) and old @route is :tube(_)))
       and @tubes.size == old @tubes.size
       and (every at, tube in old @tubes {
         @tubes[at]
@@ -127,9 +140,9 @@ fn CoinBox.watch_exit(edit self, beams: Beams) {
     }
     some(:outward) => {
       if @phase is :admitting(_, value) { @give_up_on_coin(value) }
-      @is_locked = true
       @books.post(:pulled_back)
       @call_off_charge()
+      @is_locked = true
     }
   }
 }
@@ -163,8 +176,8 @@ fn CoinBox.finish_sorting(edit self) {
 
   Mechanism.set_sorter(:cashbox)
   @route = :cashbox
+  if @charge is some(price) and price <= @books.credit { return @settle_charge(price) }
   @phase = :idle
-  if @charge is some(price) and price <= @books.credit { @settle_charge(price) }
 }
 
 fn CoinBox.give_up_on_coin(edit self, value: Value) {
@@ -180,10 +193,12 @@ fn CoinBox.shut_gate(edit self) {
   @is_gate_open = false
 }
 
-// The coin is known, nothing is in its way, and the gate will have opened by the time it gets
+// The coin is known and wanted, nothing is in its way, and the gate will have opened when it gets
 // there. The last line compares distances for the fastest coin that could have given these times.
 spec fn CoinBox.should_admit(self, coin: trace.Coin) -> Bool {
   @currency.match_count(coin.features) == 1
+    and @currency.recognize(coin.features) is :one(value)
+    and (if @charge is none { not @settings.needs_charge } else { @passes(value) })
     and @phase is :idle
     and not @is_locked
     and @approach_ticks_left == 0
@@ -195,7 +210,8 @@ spec fn CoinBox.should_admit(self, coin: trace.Coin) -> Bool {
 
 spec fn CoinBox.has_just_admitted(self, before: CoinBox) -> Bool {
   before.phase is :idle
-    and @phase is :admitting(_, _)
+    and @phase is :admitting(_, value)
+    and (before.charge is none or before.passes(value))
     and @is_gate_open
     and @phase_ticks_left == @settings.passage_ticks
 }
@@ -253,6 +269,7 @@ spec fn CoinBox.has_stored(self, value: Int, before: CoinBox) -> Bool {
     and @phase_ticks_left == @settings.sorter_ticks
     and is_first_choice(@route, before.tubes, value)
     and @cashbox == before.cashbox + (if @route is :cashbox { value } else { 0 })
+    and @tubes == with_coin(before.tubes, value)
     and @tubes.size == before.tubes.size
     and every at, tube in before.tubes {
       @tubes[at].count == tube.count + Int(@route == :tube(at))

@@ -5,6 +5,34 @@ part of coinbox
 // Opens a charge, which a later tick sells once a coin has covered the price. If the credit covers
 // it already, this is just `sell`, and no charge opens.
 pub fn CoinBox.open_charge(edit self, price: Amount) fails Refusal uses Journal, Mechanism {
+  spec is_sale = price <= old @books.credit
+  claim if old @is_locked {
+    fails :locked
+  } else if old @phase is not :idle {
+    fails :busy
+  } else if old @charge is not none {
+    fails :charge_open
+  } else if is_sale and not change.holds_exactly(old @tubes, old @books.credit - price) {
+    fails :no_exact_change
+  } else {
+    succeeds
+  }
+
+  claim @charge == if succeeds and not is_sale { price } else { old @charge }
+  claim if succeeds and is_sale {
+    @books.sales == old @books.sales + price
+      and @is_paying_all()
+      and @final_debts() == old @books.debts
+      and @has_pushed_once()
+  } else {
+    @books == old @books
+      and @phase == old @phase
+      and Journal.record never called
+      and Mechanism.push never called
+  }
+
+  claim never uses Mechanism.push except [CoinBox.push]
+
   @check_ready()
   if @charge is not none { fail :charge_open }
   if price <= @books.credit { return @sell(price) }
@@ -14,15 +42,23 @@ pub fn CoinBox.open_charge(edit self, price: Amount) fails Refusal uses Journal,
 
 // How much more the open charge needs. It's 0 once a coin has covered that, or if none is open.
 pub fn CoinBox.amount_due(self) -> Amount {
+  claim result == max(0, (@charge else 0) - @books.credit)
+
   if @charge is some(price) and price > @books.credit { price - @books.credit } else { 0 }
 }
 
 // The denominations that wouldn't come back for want of change, in the currency's order. There are
 // none unless money is due. It edits only the planner's scratch space.
 pub fn CoinBox.acceptable_coins(edit self) -> List<Value> {
+  claim result == if @is_covered() { [] } else { (old self).passing(@currency.denominations) }
+  claim identical(self, CoinBox { ..old self, planner: @planner })
+
   var values = List<Value>()
   if @charge is some(price) and price > @books.credit {
     for at in 0..@currency.denominations.size {
+      invariant identical(self, CoinBox { ..old self, planner: @planner })
+      invariant values == (old self).passing(@currency.denominations[..at])
+
       value = @currency.denominations[at].value
       if @could_settle_with(value, price) { values.push(value) }
     }
@@ -34,6 +70,10 @@ pub fn CoinBox.acceptable_coins(edit self) -> List<Value> {
 // Whether, with this coin in, the tubes could pay the exact change, or short of the price, refund
 // the whole credit.
 fn CoinBox.could_settle_with(edit self, value: Value, price: Amount) -> Bool {
+  proved require @charge == price and @books.credit < price
+  claim result == (old self).passes(value)
+  claim identical(self, CoinBox { ..old self, planner: @planner })
+
   due = price - @books.credit
   payout = if value >= due { value - due } else { @books.credit + value }
   at = @tube_for(value) else return @can_pay(payout)
@@ -45,18 +85,83 @@ fn CoinBox.could_settle_with(edit self, value: Value, price: Amount) -> Bool {
   is_payable
 }
 
-// Ends a charge that the credit covers. The change may have gone since its last coin was admitted.
+// Ends a charge whose last coin has just landed. The change may have gone since that was admitted.
 fn CoinBox.settle_charge(edit self, price: Amount) {
+  proved require @phase is :sorting and @route is :cashbox
+  proved require @charge == price and price <= @books.credit
+  claim @tubes == old @tubes and @has_settled(old self) and @has_pushed_once()
+
+  @phase = :idle
+  @charge = none
   if @can_pay(@books.credit - price) {
-    @charge = none
     @books.post(:sold(price))
     @pay_from_plan()
   } else {
-    @call_off_charge()
+    @books.post(:called_off(price))
     @pay_next_coin()
   }
 }
 
 fn CoinBox.call_off_charge(edit self) {
   if @charge.take() is some(price) { @books.post(:called_off(price)) }
+}
+
+spec fn CoinBox.is_covered(self) -> Bool { @charge is some(price) and price <= @books.credit }
+
+// The coming tick sends the sorter back behind the coin that covered the charge.
+spec fn CoinBox.is_sale_due(self) -> Bool {
+  @is_covered() and @phase is :sorting and @phase_ticks_left == 0
+}
+
+// A charge is open, and the tubes hold exactly what ending it now would have to pay.
+spec fn CoinBox.can_settle(self) -> Bool {
+  @charge is some(price) and change.holds_exactly(@tubes, left_to_pay(@books.credit, price))
+}
+
+// A charge's test: it could be settled if this coin were credited, and in its place.
+spec fn CoinBox.passes(self, value: Int) -> Bool {
+  @charge is some(price)
+    and change.holds_exactly(with_coin(@tubes, value), left_to_pay(@books.credit + value, price))
+}
+
+spec fn CoinBox.passing(self, denominations: [Denomination]) -> [Value] {
+  denominations.map(each => each.value).filter(value => @passes(value))
+}
+
+// The change, or short of the price, the refund.
+spec fn left_to_pay(credit: Int, price: Int) -> Int {
+  if credit >= price { credit - price } else { credit }
+}
+
+spec fn with_coin(tubes: [Tube], value: Int) -> [Tube] {
+  at = tubes.find_where(tube => can_take(tube, value)) else return tubes
+  tubes.with_item_at(at, Tube { ..tubes[at], count: tubes[at].count + 1 })
+}
+
+// That box's charge is sold if the tubes hold its change, or else called off and being refunded.
+spec fn CoinBox.has_settled(self, before: CoinBox) -> Bool {
+  @charge is none
+    and before.charge is some(price)
+    and if change.holds_exactly(@tubes, before.books.credit - price) {
+      Journal.record(:sold(price)) called
+        and @books.sales == before.books.sales + price
+        and @is_paying_all()
+        and @final_debts() == before.books.debts
+        and (@phase is :idle or @phase_ticks_left == @settings.payout_ticks)
+    } else {
+      Journal.record(:called_off(price)) called
+        and @books.sales == before.books.sales
+        and @has_planned_since(before.books)
+    }
+}
+
+spec fn CoinBox.reports_called_off(self) -> Bool {
+  if @charge is some(price) { Journal.record(:called_off(price)) called } else { true }
+}
+
+// These reports have one sale or calling off if a charge has ended, and otherwise none.
+spec fn CoinBox.reports_end_once(self, before: CoinBox, reports: [CallOf<Journal.record>]) -> Bool {
+  Int(before.charge is not none)
+    == Int(@charge is not none)
+      + reports.count(call => call.args.event is :sold(_) | :called_off(_))
 }

@@ -75,7 +75,9 @@ pub type CoinBox {
   claim every method {
     @is_gate_open == gate_after(old @is_gate_open, Mechanism.set_gate.calls)
   }
-  claim every method except [tick, watch_coils, decide] { Mechanism.set_gate(true) never called }
+  claim every method except [tick, watch_coils, decide] {
+    Mechanism.set_gate(true) never called and (old @is_gate_open or not @is_gate_open)
+  }
   // Nothing cuts short the wait behind a coin that was turned away, or behind a stray.
   claim every method except [tick, count_down, watch_coils, decide, turn_away] {
     @approach_ticks_left == old @approach_ticks_left
@@ -98,9 +100,11 @@ pub type CoinBox {
   }
   // Each account has its own way in, and whatever changes the books reports it.
   claim every method except [tick, watch_exit, take_coin] { @books.accepted == old @books.accepted }
-  claim every method except [sell] { @books.sales == old @books.sales }
+  claim every method except [sell, open_charge, tick, count_down, finish_sorting, settle_charge] {
+    @books.sales == old @books.sales
+  }
   claim every method except [tick, watch_tubes, repay] { @books.change == old @books.change }
-  claim every pub method except [tick, sell, refund, repay] { @books == old @books }
+  claim every pub method except [tick, sell, open_charge, refund, repay] { @books == old @books }
   claim every method { is_reported(old @books, @books, Journal.record.calls) }
   // Only an attendant changes the figures without a report, so a program knows when to save them.
   claim every pub method except [restock, empty_cashbox, unlock] {
@@ -120,8 +124,34 @@ pub type CoinBox {
   claim every method {
     if old @is_locked { Mechanism.set_gate(true) never called }
   }
+  // A locked box has no charge open, so unlocking it can't lead to a sale.
+  claim if @is_locked { @charge is none }
+  // A charge keeps its price until it ends, which is reported once, as sold or as called off.
+  claim every method except [open_charge] { @charge == old @charge or @charge is none }
+  claim every method except [
+    open_charge,
+    refund,
+    tick,
+    watch_exit,
+    count_down,
+    finish_sorting,
+    settle_charge,
+    call_off_charge,
+  ] { @charge == old @charge }
+  claim every method except [sell, open_charge] {
+    @reports_end_once(old self, Journal.record.calls)
+  }
+  // While a charge stays open, only a tick changes what its coins were judged by.
+  claim every pub method except [tick] {
+    if old @charge is not none and @charge is not none {
+      @charge == old @charge
+        and @tubes == old @tubes
+        and @books.credit == old @books.credit
+        and @phase == old @phase
+    }
+  }
   // Nothing else pays from the tubes.
-  claim every pub method except [tick, sell, refund] { Mechanism.push never called }
+  claim every pub method except [tick, sell, open_charge, refund] { Mechanism.push never called }
   // Only a tick ends a coin's movement, or counts down to that.
   claim every pub method except [tick] {
     old @phase is :idle or (@phase == old @phase and @phase_ticks_left == old @phase_ticks_left)
@@ -227,6 +257,29 @@ pub fn CoinBox.tick(edit self, reading: Reading) uses Journal, Mechanism {
     @phase is not :sorting
   }
 
+  // A charge is settled on the tick that the sorter goes back behind the coin that covers it.
+  // Locking calls it off, and nothing else in a tick ends it.
+  spec settles = (old self).is_sale_due() and not is_pulled
+  claim if settles {
+    @has_settled(old self)
+  } else {
+    @books.sales == old @books.sales and @charge == if is_pulled { none } else { old @charge }
+  }
+
+  claim if is_pulled { (old self).reports_called_off() }
+
+  // Unless a tube spills or turns suspect, a coin that's due toward a charge passes its test, so
+  // taking it leaves a charge that can be settled. That stays so, and its sale leaves no debt.
+  spec is_calm = reading.fallen_from is none and not (is_stray and old @route is :tube(_))
+  claim if is_calm and @charge is not none and @phase is :admitting(_, value) {
+    @passes(value) == (old @phase is :idle or (old self).passes(value))
+  }
+
+  claim if is_calm and gain > 0 and (old self).passes(gain) { @can_settle() }
+  claim if is_calm and gain == 0 and not is_pulled and (old self).can_settle() {
+    if settles { @final_debts() == old @books.debts } else { @can_settle() }
+  }
+
   // A tube is given up on, and reported, just when its coin hasn't fallen in time.
   claim every at, tube in old @tubes {
     @tubes[at].is_jammed
@@ -248,7 +301,11 @@ pub fn CoinBox.tick(edit self, reading: Reading) uses Journal, Mechanism {
     Journal.record(:spilled(@tubes[tube].value)) called
   }
 
-  claim if old @phase is :paying(_) { @is_paying_all() } else { @phase is not :paying(_) }
+  claim if old @phase is :paying(_) or settles {
+    @is_paying_all()
+  } else {
+    @phase is not :paying(_)
+  }
 
   // A debt is only what the tubes couldn't pay. Nothing adds to it but a jam or a spill.
   claim if old @phase is :paying(tube) and reading.fallen_from != tube {
@@ -262,12 +319,13 @@ pub fn CoinBox.tick(edit self, reading: Reading) uses Journal, Mechanism {
   } else if old @phase is :paying(_) {
     @final_debts() == (old self).final_debts()
   } else {
-    @books.debts == old @books.debts
+    settles or @books.debts == old @books.debts
   }
 
   // Each coin gets one push, and only once the coin before it has fallen or been given up on.
-  claim if old @phase is :paying(tube)
-      and (reading.fallen_from == tube or (old self).is_overdue(tube)) {
+  claim if settles
+      or (old @phase is :paying(tube)
+        and (reading.fallen_from == tube or (old self).is_overdue(tube))) {
     @has_pushed_once()
   } else {
     Mechanism.push never called
@@ -284,9 +342,13 @@ pub fn CoinBox.tick(edit self, reading: Reading) uses Journal, Mechanism {
   @watch_exit(reading.beams)
   @watch_coils(reading.coils)
   prove is_reported(old @books, @books, Journal.record.calls)
+  prove @answers_each_coin(old self, Journal.record.calls)
+  prove @is_sale_due() == settles
   if reading.fallen_from is some(tube) { @watch_tubes(tube) }
+  prove @is_sale_due() == settles
   prove is_reported(old @books, @books, Journal.record.calls)
   prove @answers_each_coin(old self, Journal.record.calls)
+  prove @reports_end_once(old self, Journal.record.calls)
   @count_down()
 }
 
@@ -299,6 +361,8 @@ fn CoinBox.begin(edit self, phase: Phase, ticks: Ticks) {
 
 fn CoinBox.count_down(edit self) {
   claim @route == old @route or old @phase_ticks_left == 0
+  claim if old @phase_ticks_left == 0 { @phase is :idle | :paying(_) } else { @phase == old @phase }
+  claim old @phase is :paying(_) or @tubes == old @tubes
   claim @tubes.size == old @tubes.size and every at, tube in old @tubes {
     @tubes[at] == Tube { ..tube, is_jammed: tube.is_jammed or (old self).is_overdue(at) }
   }
@@ -306,6 +370,8 @@ fn CoinBox.count_down(edit self) {
   claim @reports_admitted_coin(old @phase)
   claim if old @phase is :paying(tube) and old @phase_ticks_left == 0 {
     @has_pushed_once() and Journal.record(:jammed(tube)) called
+  } else if (old self).is_sale_due() {
+    @has_pushed_once()
   } else {
     Mechanism.push never called
   }
@@ -315,9 +381,13 @@ fn CoinBox.count_down(edit self) {
   claim old @phase_ticks_left == 0 or @phase_ticks_left == old @phase_ticks_left - 1
   claim if old @phase is :paying(_) and old @phase_ticks_left == 0 {
     @has_planned_since(old @books)
+  } else if (old self).is_sale_due() {
+    @has_settled(old self)
   } else {
     @books == old @books and @phase == if old @phase_ticks_left == 0 { :idle } else { old @phase }
   }
+
+  claim (old self).is_sale_due() or (@charge == old @charge and @books.sales == old @books.sales)
 
   if @approach_ticks_left > 0 { @approach_ticks_left -= 1 }
   if @stray_ticks_left > 0 { @stray_ticks_left -= 1 }
@@ -336,13 +406,18 @@ fn CoinBox.count_down(edit self) {
 
 // The coin that's being let in matches exactly one denomination, the box isn't locked, and no stray
 // is ahead of it, to land in its tube. The coin that's being paid is in a tube that works, and is
-// worth no more than the credit.
+// worth no more than the credit. No charge is open during a payout, or once a coin that covers it
+// has landed.
 spec fn CoinBox.allows(self, phase: Phase) -> Bool {
   match phase {
-    :idle | :sorting => true
-    :admitting(coin, value) =>
-      @currency.matches_only(coin, value) and not @is_locked and @stray_ticks_left == 0
-    :paying(tube) => tube < @tubes.size and can_push(@tubes[tube], @books.credit)
+    :idle => not @is_covered()
+    :sorting => true
+    :admitting(coin, value) => @currency.matches_only(coin, value)
+      and not @is_locked
+      and @stray_ticks_left == 0
+      and not @is_covered()
+    :paying(tube) =>
+      tube < @tubes.size and can_push(@tubes[tube], @books.credit) and @charge is none
   }
 }
 

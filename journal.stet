@@ -48,7 +48,8 @@ spec fn CoinBox.has_grounds_for(self, event: Event, reading: Reading) -> Bool {
   match event {
     :credited(_) | :paid(_) | :owed(_) => true
     :repaid(_) => false
-    :sold(price) | :called_off(price) => @charge == price
+    :sold(price) => @charge == price and @is_sale_due() and not @exit.sees_pull(reading.beams)
+    :called_off(price) => @charge == price and (@is_sale_due() or @exit.sees_pull(reading.beams))
     :returned(value, reason) => (value is none) == (reason is :unreadable | :unknown | :ambiguous)
     :unconfirmed(value) => @phase is :admitting(_, due) and due == value
     :stray_coin => @sees_stray(reading.beams)

@@ -54,7 +54,7 @@ pub fn CoinBox.sell(edit self, price: Amount) fails Refusal uses Journal, Mechan
   }
 
   claim if fails { identical(@books, old @books) and @tubes == old @tubes }
-  claim if fails { Mechanism.push never called }
+  claim if fails { Mechanism.push never called and Journal.record never called }
 
   // No credit is left behind, and none of it is set to become a debt.
   claim if succeeds { @is_paying_all() and @final_debts() == old @books.debts }
@@ -75,6 +75,8 @@ pub fn CoinBox.refund(edit self) fails Refusal uses Journal, Mechanism {
   claim fails == (old @is_locked or old @phase is not :idle)
   claim if fails { identical(self, old self) and Mechanism.push never called }
   claim if succeeds { @has_planned_since(old @books) }
+  claim if succeeds { @charge is none and (old self).reports_called_off() }
+  claim if succeeds and (old self).can_settle() { @final_debts() == old @books.debts }
   claim if succeeds { @has_pushed_once() }
   claim never uses Mechanism.push except [CoinBox.push]
 
@@ -89,21 +91,23 @@ fn CoinBox.check_ready(self) fails Refusal {
 }
 
 fn CoinBox.pay_next_coin(edit self) {
-  proved require @phase is :idle
+  proved require @phase is :idle and @charge is none
   claim @tubes == old @tubes and @has_planned_since(old @books)
   claim @has_pushed_once()
+  claim before Journal.record(event) { event is :owed(_) }
 
   _ = @planner.plan(@tubes, @books.credit)
   @pay_from_plan()
 }
 
 fn CoinBox.pay_from_plan(edit self) {
-  proved require @phase is :idle
+  proved require @phase is :idle and @charge is none
   proved require change.can_give(@tubes, @planner.shares)
   proved require change.worth(@planner.shares) <= @books.credit
   proved require change.cannot_beat(@tubes, @books.credit, change.worth(@planner.shares))
   claim @tubes == old @tubes and @has_planned_since(old @books)
   claim @has_pushed_once()
+  claim before Journal.record(event) { event is :owed(_) }
 
   proof change.best_plan_leaves_shortfall(@tubes, @planner.shares, @books.credit)
   if @planner.first_tube() is some(tube) {
