@@ -164,7 +164,7 @@ pub type CoinBox {
 pub fn CoinBox.new(take currency: Currency, take tubes: List<Tube>, settings: Settings) -> CoinBox {
   claim result.currency == currency and result.tubes == tubes and result.settings == settings
   claim result.books.accepted == 0 and result.cashbox == 0
-  claim result.phase is :idle and not result.is_locked
+  claim result.phase is :idle and not result.is_locked and result.charge is none
 
   CoinBox {
     settings,

@@ -45,6 +45,7 @@ pub data Settings {
   gate_distance: Distance,
 
   // The longest that the gate takes to open, with some to spare for a coin that gathers speed.
+  // During a charge, the box plans change before it opens the gate, so allow for that too.
   gate_ticks: Ticks,
 
   // The longest that a coin takes from leaving the coils to reaching the gate.

@@ -53,6 +53,7 @@ pub fn CoinBox.restart(take currency: Currency, figures: Figures, settings: Sett
   }
 
   claim if succeeds { result.figures() == figures and result.phase is :idle }
+  claim if succeeds { result.charge is none }
   claim if succeeds { result.currency == currency and result.settings == settings }
 
   accounts = Books.from_figures(figures) else fail :unbalanced
