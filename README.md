@@ -1,5 +1,5 @@
 # coinbox
-A driver for the coin mechanism of a library's print station. It learns a currency from sample drops, recognizes each coin before it reaches the gate, confirms its passage and routes it to a change tube or the cashbox. It pays change, replans around jams, and reports every amount taken, returned or owed. A simulated mechanism and an invented currency come with it.
+A driver for the coin mechanism of a library's print station. It learns a currency from sample drops, recognizes each coin before it reaches the gate, confirms its passage and routes it to a change tube or the cashbox. If it's told the price first, it returns any coin that it couldn't settle. It pays change, replans around jams, and reports every amount taken, returned or owed. A simulated mechanism and an invented currency come with it.
 
     slot -> two coils -> gate -> exit sensor -> sorter -> tubes or cashbox
                            |                                |
@@ -30,26 +30,43 @@ fn main() {
   var box = CoinBox.new(simulator.learn_currency(), tubes, simulator.settings)
   var machine = Machine.new(tubes)
 
-  machine.insert(:quill)  // It's worth 20.
+  // This fails if the box is locked or busy, or has a charge open already.
+  with Mechanism = edit machine, Journal = (Printed {}) { box.open_charge(14) }
+  coins = box.acceptable_coins()
+  Console.print("Please pay {box.amount_due()}, with any of {coins}.")
+
+  machine.insert(:tome)  // It's worth 100, and comes back, since the tubes can't pay 86.
   run_for_a_second(edit box, edit machine)
 
-  // This fails, and moves no money, if the sale is refused.
-  with Mechanism = edit machine, Journal = (Printed {}) { box.sell(14) }
-  run_for_a_second(edit box, edit machine)  // The change is 2, 2 and 2.
+  machine.insert(:quill)  // It's worth 20, so the box reports :sold(14), and pays 2, 2 and 2.
+  run_for_a_second(edit box, edit machine)
 }
 ```
 
-demo/main.stet is a longer one, with a washer, a refused sale and a jam.
+demo/main.stet is a longer one that takes coins before it knows the price, with a washer, a refused sale and a jam.
 
 | Call | What it does |
 |-|-|
-| `tick(reading)` | Takes one reading of the sensors, and moves the gate, the sorter and the tubes. It never waits, though during a payout it plans the next coin (see Speed). |
+| `tick(reading)` | Takes one reading of the sensors, and moves the gate, the sorter and the tubes. It never waits, though it plans change for each coin of a charge or a payout (see Speed). |
+| `open_charge(price)` | Opens a charge, which the box sees through, or fails with the reason. If the credit covers the price already, it's just `sell`. |
+| `charge`, `amount_due()`, `acceptable_coins()` | Show the open charge's price, how much is due, and which denominations would pass, in the currency's order. With nothing due, the last two are 0 and empty. |
 | `sell(price)` | Takes the price from the credit and pays the rest as change, or fails with the reason. |
-| `refund()` | Pays back the credit. What the tubes can't pay becomes a debt. |
+| `refund()` | Calls off any charge, and pays back the credit. What the tubes can't pay becomes a debt. |
 | `can_pay(amount)` | Says whether the tubes could pay exactly that, as for an "exact money only" sign. |
 | `books`, `tubes`, `cashbox`, `is_locked`, `is_busy()` | Show the accounts, the stock and the box's state. |
 | `restock(tube, count)`, `empty_cashbox()`, `repay(amount)`, `unlock()` | Record what an attendant did. |
 | `figures()`, `CoinBox.restart(currency, figures, settings)` | Show what has to outlast a power cut, and start a box from it. |
+
+## Charges
+While a charge is open, the box judges each good coin as if it were already credited, and counted where it would be sent. If the credit would then cover the price, the working tubes must hold the exact change. If not, they must be able to refund the whole credit exactly. A coin that fails comes back as `:returned(value, :no_exact_change)`. Meanwhile another charge, `sell` and `restock` fail with `:charge_open`.
+
+A charge ends with one of two reports:
+- `:sold(price)`, on the tick that the sorter is sent back behind the coin that covers it. The change follows. **Wait for this report before you print,** since a charge with nothing due can still be called off.
+- `:called_off(price)`, if you call `refund`, if the box locks, or if the exact change has gone by the time of the sale. In that last case the box starts the refund itself. After locking, the credit stays.
+
+A charge has no time limit, and it may be that no coin would pass, so give visitors a way to ask for a refund.
+
+With no charge open, the box takes any good coin, and a refund can leave a debt. To take coins only toward a charge, set `needs_charge: true` in its `Settings`. A good coin then comes back as `:no_charge_open`.
 
 ## Tubes that are out of use
 A tube is *jammed* if it gives no coin in time. It's *suspect* if a stray passes the exit sensor while the sorter leads to it, since it may then hold a wrong coin. The box reports `:jammed(tube)` or `:suspect(tube)`, and `tubes` shows `is_jammed` or `is_suspect`. Such a tube isn't working: it neither pays nor takes coins, and doesn't count toward exact change. The attendant clears the jam or takes out the wrong coins, counts the rest and calls `restock`.
@@ -80,7 +97,7 @@ fn restart(currency: Currency, settings: Settings) -> CoinBox {
 }
 ```
 
-`restart` fails with `:unbalanced` if the accounts don't balance, or else with `:cashbox_over_accepted` if the cashbox is more than was accepted. The box starts idle, and reports and moves nothing, so shut the gate and set the sorter to the cashbox yourself, as for a fresh box. A payout that was cut off isn't resumed: what's left of it is credit.
+`restart` fails with `:unbalanced` if the accounts don't balance, or else with `:cashbox_over_accepted` if the cashbox is more than was accepted. The box starts idle, and reports and moves nothing, so shut the gate and set the sorter to the cashbox yourself, as for a fresh box. A payout that was cut off isn't resumed: what's left of it is credit. Nor is a charge, though its credit stays, so open it again.
 
 A coin that was moving at the cut may be miscounted. One on its way in may earn nothing, or not land where it was counted. One on its way out may fall, and still be counted in its tube and in the credit.
 
@@ -97,30 +114,35 @@ A coin that was moving at the cut may be miscounted. One on its way in may earn 
 A coin's value can be up to 65,535, and a tube can hold up to 255 coins.
 
 ## Speed
-bench/main.stet measured these on one x86-64 core. A tick takes about 4 ns on average. Planning change of up to 100 from six full tubes takes about 0.13 µs, and planning to pay all that they hold takes 9 µs. A plan is made for each coin that's paid, and its cost grows with the amount divided by the coins' common divisor. At the limits, with six full tubes of coins near 65,535, it takes 54 ms and needs 88 MB.
+bench/main.stet measured these on one x86-64 core. A tick takes about 4 ns on average. Planning change of up to 100 from six full tubes takes about 0.13 µs, and planning to pay all that they hold takes 9 µs. A plan is made for each coin that's paid or judged for a charge, and for a charge's sale. Its cost grows with the amount divided by the coins' common divisor. At the limits, with six full tubes of coins near 65,535, it takes 47 to 78 ms from run to run, and needs 88 MB.
+
+The slowest tick is one that plans for all that the tubes hold. With the simulator's currency and a tube of 255 of each coin, it takes 11 µs of the 100 that a tick has. At the limits it takes 68 to 78 ms. **A charge's plan is made before the gate is told to open,** so if yours can take longer than a tick, add that time to `gate_ticks`. `acceptable_coins` makes a plan for each denomination and allocates its list, so call it when a charge opens and after a report, and not on every tick.
 
 ## What's proved
 The proofs are about what the box is told by its sensors and settings, and what it tells the two ports. They can't say that the hardware obeys, or that a tube holds what the box has counted. They assume that your providers don't call the two ports themselves.
 
 - **Books.** Money accepted always equals sales, change, remaining credit and recorded debts. The events that a call reports add up to what it changed in the books.
 - **Credit.** It's given exactly when something passes the exit sensor inward while an admitted coin is due. It's that coin's value, given once, and a coin is admitted only if its features match exactly one denomination. No two denominations have the same value. The beams can't show that what passed is that very coin.
-- **The gate.** It opens for a recognized coin exactly when the box is idle and unlocked, the exit sensor is clear, anything that was turned away has had time to reach the gate, any stray has had time to land, and the gate can open in time at the fastest steady speed that the coin's readings allow. It's open only while that coin is due, for `passage_ticks` at most, and never while something is over the coils.
+- **The gate.** It opens for a recognized coin exactly when the box is idle and unlocked, the exit sensor is clear, anything that was turned away has had time to reach the gate, any stray has had time to land, the coin passes the open charge's test (or with none open, `needs_charge` is off), and the gate can open in time at the fastest steady speed that the coin's readings allow. It's open only while that coin is due, for `passage_ticks` at most, and never while something is over the coils.
 - **Reports.** Whatever leaves the coils is reported once, as credited, returned or unconfirmed. Coins that are over the coils together get one report. An admitted coin that gets no credit is reported as unconfirmed, with its value. A stray, a tube that becomes suspect, a passage outward, a jam and a coin that falls unasked are reported when they happen, and on no other tick.
 - **Routing.** A credited coin is counted in just one place, which is where the sorter is told to send it: the first working tube of its value that has room, or else the cashbox. After `sorter_ticks`, the sorter goes back to the cashbox. Nothing else changes those counts, except a coin that falls, `restock` and `empty_cashbox`.
 - **Suspect tubes.** A tube becomes suspect exactly when a stray passes while the sorter is told to lead to it, and only `restock` clears that.
-- **Sales.** A sale goes ahead exactly when the box is idle and unlocked, the credit covers the price, and some choice of coins in the working tubes makes the exact change. A refused sale moves no money.
+- **Sales.** `sell` goes ahead exactly when the box is idle and unlocked, no charge is open, the credit covers the price, and some choice of coins in the working tubes makes the exact change. A refused sale moves no money.
+- **Charges.** One is refused just when the box is locked, busy or has one open, or the credit covers it and the change isn't there. It keeps its price, and its end is reported once, as sold or as called off. It's sold exactly when the sorter goes back behind a coin that covers it, the box hasn't locked, and the tubes hold the change. Only a refund, locking or want of that change calls it off. `amount_due` is what the credit lacks, and `acceptable_coins` lists just the denominations that pass. A coin that passes is never returned for want of change.
+- **No debt from a charge.** Once a coin has been taken toward a charge, neither its sale nor the refund that calls it off leaves a debt, unless a tube jams, a coin spills or a stray heads for a tube once the gate has opened for that coin. That's proved a call at a time: each keeps what the next one needs. It doesn't cover refunding the credit that's left after locking or a restart.
 - **Paying.** A tube is pushed only if it has a coin, isn't jammed or suspect, and its coin is worth no more than the credit. Each coin gets exactly one push, after the one before it has fallen or been given up on. That coin counts as paid only when it's seen to fall, and the tube counts as jammed just when it doesn't fall in time. A payout ends with no credit left over.
 - **Debts.** A sale leaves no debt unless a tube jams or spills a coin. A refund, or the rest of a payout after a jam, pays the most that any choice of coins in the working tubes could, unless there's a later jam or spill. Only the remainder is owed.
-- **Locking.** The box locks exactly when the beams show a passage that ends further out than it began, and only `unlock` unlocks it. Meanwhile it opens the gate for nothing, gives no credit, and refuses sales and refunds. A payout that has begun pays as much as it would have.
-- **Restarts.** A box that's started from another's figures has the same books, cashbox total, lock and tubes, and is idle. Figures are refused for just the two reasons above, so a box's own never are, and adding them up can't panic. Only `restock`, `empty_cashbox` and `unlock` change them without reporting an event. Saving them is your program's job.
+- **Locking.** The box locks exactly when the beams show a passage that ends further out than it began, and only `unlock` unlocks it. Meanwhile it opens the gate for nothing, gives no credit, and refuses charges, sales and refunds. A payout that has begun pays as much as it would have.
+- **Restarts.** A box that's started from another's figures has the same books, cashbox total, lock and tubes, is idle and has no charge. Figures are refused for just the two reasons above, so a box's own never are, and adding them up can't panic. Only `restock`, `empty_cashbox` and `unlock` change them without reporting an event. Saving them is your program's job.
 - **Learning.** Nothing is learned from drops of which more than half match one known denomination. A refusal for that reason is given only then, and names the earliest such denomination. Any refusal leaves the currency as it was.
-- **Running.** `tick`, `sell` and `refund` allocate no memory, and neither hang nor panic, unless your providers do. They do panic if a reading names a tube that doesn't exist, or if the takings outgrow an Int.
+- **Running.** `tick`, `open_charge`, `sell` and `refund` allocate no memory, and neither hang nor panic, unless your providers do. They do panic if a reading names a tube that doesn't exist, or if the takings outgrow an Int.
 
 ## What's only tested
 - Measuring a coin's features and speed, and telling whether its trace is readable. These are compared with plain versions, and the width and the gate's timing with coins whose true size and position are known.
 - The windows that learning makes, its other refusals and their order, and that good drops are learned.
 - That the largest coins are paid first, which is compared with every way to pay.
-- The reason that's given for a returned coin, and that a suspect tube's report comes just once, right after its stray's.
+- Which reason is given for a returned coin or a refused restock, and that a suspect tube's report comes just once, right after its stray's.
+- That a charge is reported as called off right after the passage outward, or before its refund pays anything.
 - That moving coins end up where the commands should send them: the gate is open when a coin arrives, fakes come back even when they're close to a good coin, each coin lands where the box counts it, and a stray isn't sent to the tube of a coin that's admitted after it. Generated days in the simulator compare the books with where the coins really are. No real hardware has been tried.
 - That the figures read back from JSON as they were written.
 - That setting up a box, learning and the attendant's calls don't panic. Their indexes and sums are checked at run time, and restocking a tube that doesn't exist panics.
