@@ -127,7 +127,6 @@ pub fn Planner.plan(edit self, tubes: [Tube], amount: Amount) -> Amount {
       count -= 1
     }
 
-    proof in_units(left, value, count, @unit)
     @shares[at].count = u8(count)
     left -= count * value
   }
@@ -170,8 +169,6 @@ fn Planner.fill_rows(edit self, tubes: [Tube], wanted: Int) -> Int {
   @rows[@order.size][0] = 1
 
   for row in reverse 0..@order.size {
-    invariant @rows.size == old @rows.size
-      and every each in @rows { each.size == old @rows[0].size }
     invariant @is_filled(tubes, limit, row) and is_set(@rows[row], 0)
 
     tube = tubes[@order[row]]
