@@ -114,9 +114,9 @@ A coin that was moving at the cut may be miscounted. One on its way in may earn 
 A coin's value can be up to 65,535, and a tube can hold up to 255 coins.
 
 ## Speed
-bench/main.stet measured these on one x86-64 core. A tick takes about 4 ns on average. Planning change of up to 100 from six full tubes takes about 0.13 µs, and planning to pay all that they hold takes 9 µs. A plan is made for each coin that's paid or judged for a charge, and for a charge's sale. Its cost grows with the amount divided by the coins' common divisor. At the limits, with six full tubes of coins near 65,535, it takes 47 to 78 ms from run to run, and needs 88 MB.
+bench/main.stet measured these on one x86-64 core. A tick takes about 4 ns on average. Planning change of up to 100 from six full tubes takes about 0.13 µs, and planning to pay all that they hold takes 9 µs. A plan is made for each coin that's paid or judged for a charge, and for a charge's sale. Its cost grows with the amount divided by the coins' common divisor. At the limits, with six full tubes of coins near 65,535, it takes 47 to 114 ms from run to run, and needs 88 MB.
 
-The slowest tick is one that plans for all that the tubes hold. With the simulator's currency and a tube of 255 of each coin, it takes 11 µs of the 100 that a tick has. At the limits it takes 68 to 78 ms. **A charge's plan is made before the gate is told to open,** so if yours can take longer than a tick, add that time to `gate_ticks`. `acceptable_coins` makes a plan for each denomination and allocates its list, so call it when a charge opens and after a report, and not on every tick.
+The slowest tick is one that plans for all that the tubes hold. With the simulator's currency and a tube of 255 of each coin, it takes 11 µs of the 100 that a tick has. At the limits it takes 68 to 108 ms. **A charge's plan is made before the gate is told to open,** so if yours can take longer than a tick, add that time to `gate_ticks`. `acceptable_coins` makes a plan for each denomination, which comes to about 60 µs and half a second in those two cases, and allocates its list. So call it when a charge opens and after a report, and not on every tick.
 
 ## What's proved
 The proofs are about what the box is told by its sensors and settings, and what it tells the two ports. They can't say that the hardware obeys, or that a tube holds what the box has counted. They assume that your providers don't call the two ports themselves.
