@@ -1,7 +1,10 @@
 # Notes
 
 ## Open questions
-None.
+**Is refusing right for a new price that the tubes couldn't settle?** The ticket on changing a price refuses only for the lock or for want of a charge. But some prices would break rule 3, 10 or 13, so the box refuses those for want of exact change, and the old price stands. With only nine 5s in the tubes:
+- Two 20s are in, and 45 is changed to 33. A sale would short the visitor, and calling it off would make them pay again.
+- A 50 is on its way toward 30, which is changed to 75. A refund would then leave 5 owed.
+- A 20 is in, a 2 is due at the exit sensor, and the price is changed to 17. That couldn't be sold if the 2 never came. It can be asked for again once the 2 is credited.
 
 ## Rules that must always hold
 1. I get credit only for a coin that matches exactly one denomination and then passes the exit sensor going inward. I get its value, once.
@@ -14,8 +17,9 @@ None.
 8. A box that's started from an earlier one's figures owes me just what that one did, and its books balance.
 9. Teaching a coin that the box already knows doesn't spoil the currency, as long as more than half of the drops match it.
 10. Once the box has taken my coin toward a charge, neither its sale nor the refund that calls it off leaves me owed, unless a tube jams, spills or turns suspect.
-11. A charge is sold at most once, at its own price, and never after it's called off.
+11. A charge is sold at most once, at the last price that it was given, and never after it's called off.
 12. A good coin that passes a charge's test isn't turned away for want of change. The test counts the coin as credited, and as being where it would be sent. The working tubes must then hold the exact change if the credit covers the price, or else exactly the whole credit.
+13. I keep every coin's credit when the price changes, and never have to put it in again.
 
 ## Other rules
 - A sale ends the visit: all the credit that's left is paid as change, the largest coins first. A price of 0 is allowed.
@@ -28,7 +32,10 @@ None.
 - With no charge open, a good coin is accepted even if the tubes couldn't refund it. If the visitor then asks for a refund, what the tubes can't pay becomes a debt. A box that's set up to take coins only toward a charge returns the coin instead.
 - A charge is refused if the box is locked, or else busy, or else has a charge open. An open charge also refuses a sale and restocking, right after busy. If the credit already covers the price, it's an ordinary sale, and no charge opens.
 - A coin that fails a charge's test comes back, and is reported with its value. That reason, and that no charge is open, come after all the others.
-- Once a coin covers a charge, nothing is due and no denomination is shown as passing. The box makes the sale on the tick that the sorter is sent back. If the exact change has gone by then, even on that tick, it calls the charge off and starts a refund.
+- An open charge can be given any new price, any number of times, even while a coin is on its way in. That's refused if the box is locked, or else has no charge open, or else for want of exact change, as below. A refused change reports nothing and leaves the charge as it was.
+- A new price is reported once, with the old one, even if they're the same. It then counts for what's due, for judging coins, and in the report of the charge's end. If the box is idle and the credit covers it, the sale comes right after that report.
+- A new price is refused if the credit covers it and the working tubes don't hold the exact change. A coin that's due at the exit sensor may never come, so that's asked both with it and without it. A price is also refused if a coin on its way in covers the old one but not the new, and the credit with that coin couldn't be refunded. Neither counts where the old price was covered and its change has already gone.
+- Once the credit covers a charge, nothing is due and no denomination is shown as passing. The sale waits for any coin that's on its way in. It comes on the tick that the sorter is sent back or, if the coin's time to pass runs out, right after it's reported as unconfirmed. If the exact change has gone by then, even on that tick, it calls the charge off and starts a refund.
 - A charge has no time limit, even if no coin would pass. A refund that isn't refused calls it off before paying anything, and locking does so right after the passage outward is reported. It's reported once, with its price.
 - A charge's credit outlasts locking and a restart, but the charge doesn't, and a restart doesn't report that. It's then ordinary credit, so if it had covered the price, refunding it can leave a debt.
 - A coin goes to the first tube of its value that has room and isn't jammed or suspect, or else to the cashbox.
