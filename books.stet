@@ -42,7 +42,7 @@ internal fn Books.post(edit self, event: Event) {
     :owed(amount) => transfer(edit @credit, edit @debts, amount)
     :repaid(amount) => transfer(edit @debts, edit @change, amount)
     :returned(_, _) | :unconfirmed(_) | :stray_coin | :pulled_back => {}
-    :jammed(_) | :suspect(_) | :spilled(_) | :called_off(_) => {}
+    :jammed(_) | :suspect(_) | :spilled(_) | :called_off(_) | :price_changed(_, _) => {}
   }
 
   Journal.record(event)

@@ -40,6 +40,23 @@ pub fn CoinBox.open_charge(edit self, price: Amount) fails Refusal uses Journal,
   @charge = price
 }
 
+// Gives the open charge a new price, and sells it if the credit covers that. A refusal leaves the
+// charge at its old price.
+pub fn CoinBox.change_price(edit self, price: Amount) fails Refusal uses Journal, Mechanism {
+  if @is_locked { fail :locked }
+  was = @charge else fail :no_charge_open
+  if @is_busy() { fail :busy }
+  if price <= @books.credit and not @can_pay(@books.credit - price) { fail :no_exact_change }
+
+  @books.post(:price_changed(was, price))
+  if price > @books.credit {
+    @charge = price
+  } else {
+    @charge = none
+    @sell(price)
+  }
+}
+
 // How much more the open charge needs. It's 0 once a coin has covered that, or if none is open.
 pub fn CoinBox.amount_due(self) -> Amount {
   claim result == max(0, (@charge else 0) - @books.credit)

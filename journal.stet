@@ -22,6 +22,7 @@ pub type Event =
   | suspect(Size)  // The stray that was just reported was heading for this tube, now out of use.
   | spilled(Value)  // A coin fell unasked, such as from a jam. It's the library's loss.
   | called_off(Amount)  // The charge of this price is over, and wasn't sold.
+  | price_changed(Amount, Amount)  // The open charge had the first price, and now has the second.
 
 pub type Rejection =
   | unreadable  // It wasn't one coin, rolling forward.
@@ -47,7 +48,7 @@ spec fn is_reported(before: Books, after: Books, reports: [CallOf<Journal.record
 spec fn CoinBox.has_grounds_for(self, event: Event, reading: Reading) -> Bool {
   match event {
     :credited(_) | :paid(_) | :owed(_) => true
-    :repaid(_) => false
+    :repaid(_) | :price_changed(_, _) => false
     :sold(price) => @charge == price and @is_sale_due() and not @exit.sees_pull(reading.beams)
     :called_off(price) => @charge == price and (@is_sale_due() or @exit.sees_pull(reading.beams))
     :returned(value, reason) => (value is none) == (reason is :unreadable | :unknown | :ambiguous)

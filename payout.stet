@@ -5,7 +5,13 @@
 
 part of coinbox
 
-pub type Refusal = locked | busy | not_enough_credit | no_exact_change | charge_open
+pub type Refusal =
+  | locked
+  | busy
+  | not_enough_credit
+  | no_exact_change
+  | charge_open
+  | no_charge_open
 
 Refusal is Shown {
   fn text(self) -> Text {
@@ -15,6 +21,7 @@ Refusal is Shown {
       :not_enough_credit => "the price is more than the credit"
       :no_exact_change => "the tubes can't pay the exact change"
       :charge_open => "a charge is open"
+      :no_charge_open => "no charge is open"
     }
   }
 }

@@ -25,6 +25,7 @@ fn describe(event: Event) -> Text {
     :suspect(tube) => "tube {tube} may hold a wrong coin"
     :spilled(value) => "{value} fell from a tube unasked"
     :called_off(price) => "called off the charge of {price}"
+    :price_changed(was, price) => "changed the price from {was} to {price}"
   }
 }
 

@@ -91,8 +91,12 @@ fn Day.audit(edit self) {
       :spilled(value) => spilled += value
       :jammed(_) => may_owe = true
       :returned(_, _) | :unconfirmed(_) => {}
-      :repaid(_) | :stray_coin | :suspect(_) | :pulled_back | :called_off(_) =>
-        panic("nothing in a day causes {event}")
+      :repaid(_)
+        | :stray_coin
+        | :suspect(_)
+        | :pulled_back
+        | :called_off(_)
+        | :price_changed(_, _) => panic("nothing in a day causes {event}")
     }
   }
 

@@ -109,6 +109,10 @@ pub fn Probe.open_charge(edit self, price: Amount) {
   with Mechanism, Journal = edit @recorder { @box.open_charge(price) }
 }
 
+pub fn Probe.change_price(edit self, price: Amount) {
+  with Mechanism, Journal = edit @recorder { @box.change_price(price) }
+}
+
 pub fn Probe.refund(edit self) {
   with Mechanism, Journal = edit @recorder { @box.refund() }
 }

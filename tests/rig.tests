@@ -50,6 +50,10 @@ pub fn Rig.open_charge(edit self, price: Amount) {
   with Mechanism = edit @machine, Journal = edit @recorder { @box.open_charge(price) }
 }
 
+pub fn Rig.change_price(edit self, price: Amount) {
+  with Mechanism = edit @machine, Journal = edit @recorder { @box.change_price(price) }
+}
+
 pub fn Rig.refund(edit self) {
   with Mechanism = edit @machine, Journal = edit @recorder { @box.refund() }
 }
