@@ -139,9 +139,10 @@ fn CoinBox.watch_exit(edit self, beams: Beams) {
       }
     }
     some(:outward) => {
+      charge = @charge.take()  // This comes first, or giving up on the coin could make the sale.
       if @phase is :admitting(_, value) { @give_up_on_coin(value) }
       @books.post(:pulled_back)
-      @call_off_charge()
+      if charge is some(price) { @books.post(:called_off(price)) }
       @is_locked = true
     }
   }
@@ -184,8 +185,9 @@ fn CoinBox.give_up_on_coin(edit self, value: Value) {
   proved require @phase is :admitting(_, due) and due == value
 
   @shut_gate()
-  @phase = :idle
   @books.post(:unconfirmed(value))
+  if @charge is some(price) and price <= @books.credit { return @settle_charge(price) }
+  @phase = :idle
 }
 
 fn CoinBox.shut_gate(edit self) {

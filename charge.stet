@@ -40,16 +40,15 @@ pub fn CoinBox.open_charge(edit self, price: Amount) fails Refusal uses Journal,
   @charge = price
 }
 
-// Gives the open charge a new price, and sells it if the credit covers that. A refusal leaves the
-// charge at its old price.
+// Gives the open charge a new price. If the credit covers that, it's sold at once, or by a later
+// tick if a coin is on its way in. A refusal leaves the charge at its old price.
 pub fn CoinBox.change_price(edit self, price: Amount) fails Refusal uses Journal, Mechanism {
   if @is_locked { fail :locked }
   was = @charge else fail :no_charge_open
-  if @is_busy() { fail :busy }
   if price <= @books.credit and not @can_pay(@books.credit - price) { fail :no_exact_change }
 
   @books.post(:price_changed(was, price))
-  if price > @books.credit {
+  if @is_busy() or price > @books.credit {
     @charge = price
   } else {
     @charge = none
@@ -102,9 +101,10 @@ fn CoinBox.could_settle_with(edit self, value: Value, price: Amount) -> Bool {
   is_payable
 }
 
-// Ends a charge whose last coin has just landed. The change may have gone since that was admitted.
+// Ends a covered charge, now that its last coin has landed or been given up on. The change may have
+// gone in the meantime.
 fn CoinBox.settle_charge(edit self, price: Amount) {
-  proved require @phase is :sorting and @route is :cashbox
+  proved require @phase is :sorting | :admitting(_, _) and @route is :cashbox and not @is_gate_open
   proved require @charge == price and price <= @books.credit
   claim @tubes == old @tubes and @has_settled(old self) and @has_pushed_once()
 
@@ -117,10 +117,6 @@ fn CoinBox.settle_charge(edit self, price: Amount) {
     @books.post(:called_off(price))
     @pay_next_coin()
   }
-}
-
-fn CoinBox.call_off_charge(edit self) {
-  if @charge.take() is some(price) { @books.post(:called_off(price)) }
 }
 
 spec fn CoinBox.is_covered(self) -> Bool { @charge is some(price) and price <= @books.credit }

@@ -136,7 +136,6 @@ pub type CoinBox {
     count_down,
     finish_sorting,
     settle_charge,
-    call_off_charge,
   ] { @charge == old @charge }
   claim every method except [sell, open_charge] {
     @reports_end_once(old self, Journal.record.calls)
@@ -406,16 +405,14 @@ fn CoinBox.count_down(edit self) {
 
 // The coin that's being let in matches exactly one denomination, the box isn't locked, and no stray
 // is ahead of it, to land in its tube. The coin that's being paid is in a tube that works, and is
-// worth no more than the credit. No charge is open during a payout, or once a coin that covers it
-// has landed.
+// worth no more than the credit. No charge is open during a payout, and one that's covered stays
+// open only while a coin is on its way in.
 spec fn CoinBox.allows(self, phase: Phase) -> Bool {
   match phase {
     :idle => not @is_covered()
     :sorting => true
-    :admitting(coin, value) => @currency.matches_only(coin, value)
-      and not @is_locked
-      and @stray_ticks_left == 0
-      and not @is_covered()
+    :admitting(coin, value) =>
+      @currency.matches_only(coin, value) and not @is_locked and @stray_ticks_left == 0
     :paying(tube) =>
       tube < @tubes.size and can_push(@tubes[tube], @books.credit) and @charge is none
   }

@@ -88,7 +88,7 @@ pub fn CoinBox.refund(edit self) fails Refusal uses Journal, Mechanism {
   claim never uses Mechanism.push except [CoinBox.push]
 
   @check_ready()
-  @call_off_charge()
+  if @charge.take() is some(price) { @books.post(:called_off(price)) }
   @pay_next_coin()
 }
 

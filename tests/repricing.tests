@@ -2,7 +2,7 @@
 
 import coinbox { Amount, Event, Reading }
 import coinbox/simulator { Piece }
-import ./probe { Probe }
+import ./probe { Probe, settings }
 import ./rig { Rig, tube }
 
 // A rig with nine 5s, which has taken these coins toward a charge, and has nothing left to report.
@@ -90,4 +90,75 @@ test "credit from before the charge needn't be refundable for the price to chang
   probe.change_price(25)
   probe.pay(5)
   expect probe.box.books.sales == 25
+}
+
+test "a coin that covered the old price makes no sale at a higher one" {
+  var rig = charged(15, [])
+  rig.machine.insert(:quill)
+  while rig.box.books.credit == 0 { rig.run(1) }
+  rig.change_price(30)
+  rig.settle()
+  expect rig.events() == [:credited(20), :price_changed(15, 30)] and rig.box.amount_due() == 10
+
+  for _ in 0..2 { rig.drop(:comma) }
+  expect rig.events() == [:credited(5), :credited(5), :sold(30)] and rig.machine.paid_out == []
+}
+
+// A 20 has landed toward a charge of 45, and the gate has opened for a second. The price is now 15.
+fn lowered_with_a_coin_due() -> Probe {
+  var probe = Probe.new([tube(5, 9, 50)])
+  probe.open_charge(45)
+  probe.pay(20)
+  probe.roll(20)
+  probe.change_price(15)
+  expect probe.outputs() == [:gate(true), :report(:price_changed(45, 15))]
+  expect probe.box.amount_due() == 0 and probe.box.acceptable_coins() == []
+  probe
+}
+
+test "a sale waits for the coin that's due, which counts toward the new price" {
+  var probe = lowered_with_a_coin_due()
+  probe.wait(each(0..=settings.passage_ticks - 4))
+  probe.pass_inward()
+  probe.wait(settings.sorter_ticks - 1)
+  expect probe.outputs() == [:gate(false), :report(:credited(20))]
+
+  probe.wait(1)
+  expect probe.outputs() == [:sorter(:cashbox), :report(:sold(15)), :push(0)]
+  probe.feed(Reading { fallen_from: 0 })
+  expect probe.collect().size == 4 and probe.box.books.change == 25 and probe.box.books.debts == 0
+}
+
+test "if that coin never comes, the sale is right after it's reported as unconfirmed" {
+  var probe = lowered_with_a_coin_due()
+  probe.wait(settings.passage_ticks - 1)
+  expect probe.outputs() == []
+
+  probe.wait(1)
+  expect probe.outputs() == [:gate(false), :report(:unconfirmed(20)), :report(:sold(15)), :push(0)]
+  probe.feed(Reading { fallen_from: 0 })
+  probe.wait(100)
+  expect probe.outputs() == [:report(:paid(5))]
+}
+
+test "a passage outward makes no sale, though it leaves that coin unconfirmed too" {
+  var probe = lowered_with_a_coin_due()
+  probe.wait(each(0..=settings.passage_ticks - 4))
+  probe.pull_back()
+  probe.wait(100)
+  expect probe.outputs()
+    == [:gate(false), :report(:unconfirmed(20)), :report(:pulled_back), :report(:called_off(15))]
+  expect probe.box.books.credit == 20
+}
+
+test "the price can change until the last tick before the sale" {
+  var probe = lowered_with_a_coin_due()
+  probe.pass_inward()
+  probe.wait(settings.sorter_ticks - 1)
+  probe.change_price(40)
+  expect probe.outputs().last() == :report(:price_changed(15, 40))
+
+  probe.wait(1)
+  expect probe.change_price(35) fails :no_charge_open
+  expect probe.outputs() == [:sorter(:cashbox), :report(:sold(40))]
 }
