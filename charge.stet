@@ -45,7 +45,13 @@ pub fn CoinBox.open_charge(edit self, price: Amount) fails Refusal uses Journal,
 pub fn CoinBox.change_price(edit self, price: Amount) fails Refusal uses Journal, Mechanism {
   if @is_locked { fail :locked }
   was = @charge else fail :no_charge_open
-  if price <= @books.credit and not @can_pay(@books.credit - price) { fail :no_exact_change }
+
+  // A coin that's due may or may not come. If it doesn't, the refund is as it was before that coin.
+  due: Value? = if @phase is :admitting(_, value) { value } else { none }
+  if @would_spoil(due, was, price) { fail :no_exact_change }
+  if due is not none and price <= @books.credit and @would_spoil(none, was, price) {
+    fail :no_exact_change
+  }
 
   @books.post(:price_changed(was, price))
   if @is_busy() or price > @books.credit {
@@ -54,6 +60,18 @@ pub fn CoinBox.change_price(edit self, price: Amount) fails Refusal uses Journal
     @charge = none
     @sell(price)
   }
+}
+
+// Whether, with this coin in too, the new price would lose the visitor a sale or a whole refund
+// that the old one allowed.
+fn CoinBox.would_spoil(edit self, coin: Value?, was: Amount, price: Amount) -> Bool {
+  credit = @books.credit + (coin else 0)
+  if credit < was {
+    return credit >= price and not @can_pay_with(coin, credit - price)
+  }
+
+  payout = if credit >= price { credit - price } else { credit }
+  not @can_pay_with(coin, payout) and @can_pay_with(coin, credit - was)
 }
 
 // How much more the open charge needs. It's 0 once a coin has covered that, or if none is open.
@@ -91,12 +109,17 @@ fn CoinBox.could_settle_with(edit self, value: Value, price: Amount) -> Bool {
   claim identical(self, CoinBox { ..old self, planner: @planner })
 
   due = price - @books.credit
-  payout = if value >= due { value - due } else { @books.credit + value }
-  at = @tube_for(value) else return @can_pay(payout)
+  @can_pay_with(value, if value >= due { value - due } else { @books.credit + value })
+}
+
+// Whether the tubes could pay exactly this, with any such coin where it would be sent.
+fn CoinBox.can_pay_with(edit self, coin: Value?, amount: Amount) -> Bool {
+  value = coin else return @can_pay(amount)
+  at = @tube_for(value) else return @can_pay(amount)
 
   // The coin is counted in place, since a tick mustn't allocate a copy of the tubes.
   @tubes[at].count += 1
-  is_payable = @can_pay(payout)
+  is_payable = @can_pay(amount)
   @tubes[at].count -= 1
   is_payable
 }

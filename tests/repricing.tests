@@ -1,6 +1,6 @@
 // Changing the price of an open charge.
 
-import coinbox { Amount, Event, Reading }
+import coinbox { Amount, Event, Reading, Value }
 import coinbox/simulator { Piece }
 import ./probe { Probe, settings }
 import ./rig { Rig, tube }
@@ -161,4 +161,86 @@ test "the price can change until the last tick before the sale" {
   probe.wait(1)
   expect probe.change_price(35) fails :no_charge_open
   expect probe.outputs() == [:sorter(:cashbox), :report(:sold(40))]
+}
+
+// A box with nine 5s, whose last coin is due at the exit sensor, or else has just been credited.
+fn with_coin_on_its_way(price: Amount, landed: [Value], coin: Value, is_credited: Bool) -> Probe {
+  var probe = Probe.new([tube(5, 9, 50)])
+  probe.open_charge(price)
+  for value in landed { probe.pay(value) }
+  probe.roll(coin)
+  expect probe.outputs() == [:gate(true)]
+  if is_credited { probe.pass_inward() }
+  _ = probe.outputs()
+  probe
+}
+
+test "a price is refused if the coin on its way would then lack its change, or its refund" {
+  is_credited = each(false, true)
+  var probe = with_coin_on_its_way(30, [], 50, is_credited)
+  for price in [0, 33, 75] { expect probe.change_price(price) fails :no_exact_change }
+  expect probe.outputs() == [] and probe.box.charge == 30
+
+  if not is_credited { probe.pass_inward() }
+  probe.wait(settings.sorter_ticks)
+  expect probe.outputs().has(:report(:sold(30)))
+}
+
+test "the coin on its way counts toward its own refund" {
+  var probe = Probe.new([tube(5, 0, 50)])
+  probe.open_charge(5)
+  probe.roll(5)
+  probe.change_price(100)
+  probe.pass_inward()
+  probe.wait(settings.sorter_ticks)
+  probe.refund()
+  expect probe.collect() == [0] and probe.box.books.debts == 0
+}
+
+test "a price whose change needs a coin that may never come is refused until that's credited" {
+  var probe = with_coin_on_its_way(22, [20], 2, is_credited: false)
+  expect probe.change_price(17) fails :no_exact_change
+
+  probe.pass_inward()
+  probe.change_price(17)
+  probe.wait(settings.sorter_ticks)
+  expect probe.outputs().last_items(2) == [:report(:sold(17)), :push(0)]
+}
+
+test "a price can go down and up again while a coin is due, if no refund was promised" {
+  var probe = Probe.new([tube(5, 1, 50)])
+  probe.pay(20)
+  probe.open_charge(25)
+  probe.roll(5)
+  probe.change_price(20)
+  probe.change_price(25)
+  probe.wait(settings.passage_ticks)
+  expect probe.outputs().last() == :report(:unconfirmed(5)) and probe.box.amount_due() == 5
+}
+
+test "once the old price's change has gone, no new price is refused" {
+  price = each(5, 6, 10, 75)
+  var probe = with_coin_on_its_way(5, [], 50, is_credited: true)
+  probe.feed(Reading { fallen_from: 0 })
+  probe.change_price(price)
+  probe.wait(settings.sorter_ticks)
+
+  outputs = probe.outputs()
+  expect outputs.has(:report(:called_off(price))) == (price < 10)
+  expect outputs.has(:report(:sold(price))) == (price == 10)
+  expect (probe.box.charge == price) == (price == 75)
+}
+
+test "if the change is spilled while a coin that never comes is due, the charge is called off" {
+  var probe = Probe.new([tube(5, 1, 50), tube(20, 0, 50)])
+  probe.open_charge(40)
+  probe.pay(20)
+  probe.roll(20)
+  probe.change_price(15)
+  _ = probe.outputs()
+
+  probe.feed(Reading { fallen_from: 0 })
+  probe.wait(settings.passage_ticks)
+  expect probe.outputs().last_items(3)
+    == [:report(:unconfirmed(20)), :report(:called_off(15)), :push(1)]
 }
