@@ -19,6 +19,7 @@ pub type Step =
   | wait(Few)
   | sell(Price)
   | open_charge(Price)
+  | change_price(Price)
   | refund
   | repay(Price)
   | restock(Position, Few)
@@ -47,6 +48,7 @@ pub fn take_step(edit probe: Probe, step: Step) -> Bool {
     :wait(ticks) => probe.wait(ticks)
     :sell(price) => probe.sell(price) catch _ { return false }
     :open_charge(price) => probe.open_charge(price) catch _ { return false }
+    :change_price(price) => probe.change_price(price) catch _ { return false }
     :refund => probe.refund() catch _ { return false }
     :repay(amount) => probe.repay(amount) catch _ { return false }
     :restock(at, count) => probe.box.restock(at, count) catch _ { return false }

@@ -7,7 +7,7 @@ import ./probe { Output, Probe }
 import ./rig { Rig, payable, tube }
 import ./steps { Step, Steps, stock, take_step }
 
-fn passes(value: Value, take tubes: List<Tube>, credit: Int, price: Int) -> Bool {
+fn with_coin(value: Value, take tubes: List<Tube>) -> List<Tube> {
   for edit each in tubes {
     if each.is_jammed or each.is_suspect { continue }
     if each.value == value and each.count < each.capacity {
@@ -16,14 +16,42 @@ fn passes(value: Value, take tubes: List<Tube>, credit: Int, price: Int) -> Bool
     }
   }
 
+  tubes
+}
+
+fn passes(value: Value, tubes: [Tube], credit: Int, price: Int) -> Bool {
   total = credit + value
-  payable(tubes).has(if total >= price { total - price } else { total })
+  payable(with_coin(value, tubes)).has(if total >= price { total - price } else { total })
+}
+
+// How a charge stands once its coins have stopped, from the worst to the best.
+type Outlook = called_off | open_but_unrefundable | settled
+
+fn outlook(tubes: [Tube], credit: Int, price: Int) -> Outlook {
+  if credit >= price {
+    if payable(tubes).has(credit - price) { :settled } else { :called_off }
+  } else {
+    if payable(tubes).has(credit) { :settled } else { :open_but_unrefundable }
+  }
+}
+
+// A new price mustn't leave the visitor worse off, whether or not a coin that's due comes.
+fn may_change(box: CoinBox, due: Value?, was: Int, price: Int) -> Bool {
+  before = outlook(box.tubes, box.books.credit, was)
+  after = outlook(box.tubes, box.books.credit, price)
+  value = due else return Int(after) >= Int(before)
+
+  tubes = with_coin(value, box.tubes)
+  total = box.books.credit + value
+  Int(outlook(tubes, total, price)) >= Int(outlook(tubes, total, was))
+    and (after is not :called_off or before is :called_off)
 }
 
 // Follows each charge by the box's reports.
 type Watcher {
   probe: Probe,
   price: Int? = none,
+  due: Value? = none,         // The gate has opened for this coin, which has had no report yet.
   is_promised: Bool = false,  // A coin was taken toward the charge, and no tube has failed since.
   has_trouble: Bool = false,  // A tube has failed since the gate last opened.
   seen: List<Output> = [],
@@ -37,7 +65,9 @@ fn Watcher.watch(edit self, step: Step) {
     @price = price
   }
 
-  for output in @probe.outputs() { @check(output, step, before) }
+  outputs = @probe.outputs()
+  if step is :change_price(price) { @check_change(price, is_done, before, outputs) }
+  for output in outputs { @check(output, step, before) }
 
   expect @probe.box.charge == @price
   if @probe.box.is_locked or (is_done and step is :refund) { expect @price is none }
@@ -45,13 +75,32 @@ fn Watcher.watch(edit self, step: Step) {
   @check_display()
 }
 
+fn Watcher.check_change(edit self, price: Int, is_done: Bool, before: CoinBox, outputs: [Output]) {
+  expect is_done == (@price is some(was) and may_change(before, @due, was, price))
+  if is_done and @price is some(was) {
+    is_sale = not before.is_busy() and before.books.credit >= price
+    expect outputs[0] == :report(:price_changed(was, price))
+    expect outputs.get(1) == if is_sale { Output.report(:sold(price)) } else { none }
+    expect @probe.box.books.credit == before.books.credit - if is_sale { price } else { 0 }
+    @price = price
+  } else {
+    expect outputs == [] and @probe.box.figures() == before.figures()
+  }
+}
+
 fn Watcher.check(edit self, output: Output, step: Step, before: CoinBox) {
+  // Nobody has to put their coins in again unless they ask to, or something goes wrong.
+  if output is :report(:called_off(_)) {
+    expect step is :refund or @seen.last() == :report(:pulled_back) or @has_trouble
+  }
+
   @seen.push(output)
   if output is :gate(true) | :report(:returned(_, :no_exact_change)) {
     (:pay(at, _) | :roll(at)) = step else panic("only a coin is judged")
     should_pass =
       @price.map(price => passes(stock[at].value, before.tubes, before.books.credit, price))
     expect (output is :gate(true)) == (should_pass else true)
+    if output is :gate(true) { @due = stock[at].value }
   }
 
   match output {
@@ -60,7 +109,11 @@ fn Watcher.check(edit self, output: Output, step: Step, before: CoinBox) {
       @has_trouble = true
       @is_promised = false
     }
-    :report(:credited(_)) => @is_promised = @price is not none and not @has_trouble
+    :report(:credited(_)) => {
+      @due = none
+      @is_promised = @price is not none and not @has_trouble
+    }
+    :report(:unconfirmed(_)) => @due = none
     :report(:sold(price) | :called_off(price)) => expect @price.take() == price
     :report(:owed(_)) => expect not @is_promised
     else => {}
@@ -86,7 +139,7 @@ test "a charge ends once, and leaves nobody owed unless a tube fails" (day: Step
 }
 
 fn random_step(edit rng: random.Rng) -> Step {
-  match rng.below(40) {
+  match rng.below(50) {
     0..=9 => :pay(rng.below(4), none)
     10 => :pay(rng.below(4), rng.below(3))
     11..=14 => :roll(rng.below(4))
@@ -97,14 +150,15 @@ fn random_step(edit rng: random.Rng) -> Step {
     26..=30 => :open_charge(rng.below(26))
     31..=32 => :refund
     33..=36 => :restock(rng.below(4), rng.below(5))
-    else => :unlock
+    37..=39 => :unlock
+    else => :change_price(rng.below(26))
   }
 }
 
 test "the same holds through a long day" {
   set_time_limit(120s)
   var watcher = Watcher { probe: Probe.new(stock) }, rng = random.new(1)
-  for _ in 0..10_000 {
+  for _ in 0..12_500 {
     watcher.watch(random_step(edit rng))
     while watcher.seen.last() is some(:push(at)) and rng.below(8) > 0 { watcher.watch(:fall(at)) }
   }
@@ -115,7 +169,32 @@ test "the same holds through a long day" {
   expect pairs.any(pair => pair is (:sorter(:cashbox), :report(:sold(_))))
   expect pairs.any(pair => pair is (:report(:pulled_back), :report(:called_off(_))))
   expect pairs.any(pair => pair is (:report(:called_off(_)), :report(:owed(_))))
+  expect pairs.any(pair => pair is (:report(:price_changed(_, _)), :report(:sold(_))))
+  expect pairs.any(pair => pair is (:report(:unconfirmed(_)), :report(:sold(_))))
   expect seen.any(output => output is :report(:returned(_, :no_exact_change)))
+}
+
+// Random days seldom have two changes while one coin moves.
+test "the same holds for any two prices that are given while a coin is on its way in" {
+  set_time_limit(120s)
+  var start = Watcher { probe: Probe.new([tube(5, 1, 4), tube(2, 2, 2)]) }
+  steps: List<Step> = [:open_charge(each(4, 7, 17)), :pay(2, none), :roll(each(0..3))]
+  for step in steps { start.watch(step) }
+
+  for first in 0..=25 {
+    for second in 0..=25 {
+      changes: List<Step> = [:change_price(first), :change_price(second)]
+      for middle in [changes, changes + [:pass_inward], [changes[0], :pass_inward, changes[1]]] {
+        var watcher = copy start
+        for step in middle + [:wait(4), :wait(4), :wait(4), :refund] {
+          watcher.watch(step)
+          while watcher.seen.last() is some(:push(at)) { watcher.watch(:fall(at)) }
+        }
+
+        expect watcher.probe.box.books.credit == 0 and watcher.probe.box.books.debts == 0
+      }
+    }
+  }
 }
 
 test "none of 200 visitors leaves with a debt, though nobody restocks" {
