@@ -183,6 +183,16 @@ fn CoinBox.finish_sorting(edit self) {
 
 fn CoinBox.give_up_on_coin(edit self, value: Value) {
   proved require @phase is :admitting(_, due) and due == value
+  claim Journal.record(:unconfirmed(value)) called and @tubes == old @tubes
+  claim if (old self).is_covered() {
+    @has_settled(old self) and @has_pushed_once()
+  } else {
+    @phase is :idle
+      and @phase_ticks_left == old @phase_ticks_left
+      and @books == old @books
+      and @charge == old @charge
+      and Mechanism.push never called
+  }
 
   @shut_gate()
   @books.post(:unconfirmed(value))

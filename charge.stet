@@ -43,6 +43,48 @@ pub fn CoinBox.open_charge(edit self, price: Amount) fails Refusal uses Journal,
 // Gives the open charge a new price. If the credit covers that, it's sold at once, or by a later
 // tick if a coin is on its way in. A refusal leaves the charge at its old price.
 pub fn CoinBox.change_price(edit self, price: Amount) fails Refusal uses Journal, Mechanism {
+  spec is_sale = old @phase is :idle and price <= old @books.credit
+  claim if old @is_locked {
+    fails :locked
+  } else if old @charge is none {
+    fails :no_charge_open
+  } else if (old self).is_worse_at(price) {
+    fails :no_exact_change
+  } else {
+    succeeds
+  }
+
+  claim if fails { Journal.record never called and @charge == old @charge }
+  claim if succeeds {
+    old @charge is some(was) and Journal.record(:price_changed(was, price)) called
+  }
+
+  claim Journal.record.calls.count(call => call.args.event is :price_changed(_, _)) == Int(succeeds)
+  claim if succeeds {
+    @charge == if is_sale { none } else { price }
+  }
+
+  claim if succeeds and is_sale {
+    Journal.record(:sold(price)) called
+      and @books.sales == old @books.sales + price
+      and @is_paying_all()
+      and @final_debts() == old @books.debts
+      and @has_pushed_once()
+  } else {
+    @books == old @books and @phase == old @phase and Mechanism.push never called
+  }
+
+  // No credit is lost or handed back, now or by leaving a covered charge without its change.
+  claim @books.credit + @books.sales == old @books.credit + old @books.sales
+  claim before Journal.record(event) { event is not :called_off(_) }
+  claim if @lacks_change() { (old self).lacks_change() }
+
+  // What the visitor was promised for each coin still holds, so no debt can come of this.
+  claim if old @phase is :admitting(_, value) and (old self).passes(value) { @passes(value) }
+  claim if (old self).is_assured() and @charge is not none { @is_assured() }
+
+  claim never uses Mechanism.push except [CoinBox.push]
+
   if @is_locked { fail :locked }
   was = @charge else fail :no_charge_open
 
@@ -65,6 +107,10 @@ pub fn CoinBox.change_price(edit self, price: Amount) fails Refusal uses Journal
 // Whether, with this coin in too, the new price would lose the visitor a sale or a whole refund
 // that the old one allowed.
 fn CoinBox.would_spoil(edit self, coin: Value?, was: Amount, price: Amount) -> Bool {
+  claim result
+    == is_worse((old self).tubes_with(coin), old @books.credit + (coin else 0), was, price)
+  claim identical(self, CoinBox { ..old self, planner: @planner })
+
   credit = @books.credit + (coin else 0)
   if credit < was {
     return credit >= price and not @can_pay_with(coin, credit - price)
@@ -114,6 +160,9 @@ fn CoinBox.could_settle_with(edit self, value: Value, price: Amount) -> Bool {
 
 // Whether the tubes could pay exactly this, with any such coin where it would be sent.
 fn CoinBox.can_pay_with(edit self, coin: Value?, amount: Amount) -> Bool {
+  claim result == change.holds_exactly((old self).tubes_with(coin), amount)
+  claim identical(self, CoinBox { ..old self, planner: @planner })
+
   value = coin else return @can_pay(amount)
   at = @tube_for(value) else return @can_pay(amount)
 
@@ -130,6 +179,7 @@ fn CoinBox.settle_charge(edit self, price: Amount) {
   proved require @phase is :sorting | :admitting(_, _) and @route is :cashbox and not @is_gate_open
   proved require @charge == price and price <= @books.credit
   claim @tubes == old @tubes and @has_settled(old self) and @has_pushed_once()
+  claim Journal.record.calls.count(call => is_answer(call.args.event)) == 0
 
   @phase = :idle
   @charge = none
@@ -144,14 +194,48 @@ fn CoinBox.settle_charge(edit self, price: Amount) {
 
 spec fn CoinBox.is_covered(self) -> Bool { @charge is some(price) and price <= @books.credit }
 
-// The coming tick sends the sorter back behind the coin that covered the charge.
+// The charge is covered, and the time is up for the last coin to land, or to pass the exit sensor.
 spec fn CoinBox.is_sale_due(self) -> Bool {
-  @is_covered() and @phase is :sorting and @phase_ticks_left == 0
+  @is_covered() and @phase is :sorting | :admitting(_, _) and @phase_ticks_left == 0
+}
+
+// The sale is due, and these beams neither lock the box nor give it a coin to sort first.
+spec fn CoinBox.settles_on(self, beams: Beams) -> Bool {
+  @is_sale_due()
+    and not @exit.sees_pull(beams)
+    and not (@phase is :admitting(_, _) and @exit.confirms(beams))
 }
 
 // A charge is open, and the tubes hold exactly what ending it now would have to pay.
 spec fn CoinBox.can_settle(self) -> Bool {
   @charge is some(price) and change.holds_exactly(@tubes, left_to_pay(@books.credit, price))
+}
+
+// It can be settled, and while a coin is due, the credit without that coin can be refunded too.
+spec fn CoinBox.is_assured(self) -> Bool {
+  @can_settle() and (@phase is not :admitting(_, _) or change.holds_exactly(@tubes, @books.credit))
+}
+
+// The charge is covered, but would be called off.
+spec fn CoinBox.lacks_change(self) -> Bool { @is_covered() and not @can_settle() }
+
+// The price is worse than the charge's own with any coin that's due, or is covered without that
+// coin and worse so.
+spec fn CoinBox.is_worse_at(self, price: Int) -> Bool {
+  was = @charge else return false
+  if @phase is :admitting(_, value) {
+    is_worse(with_coin(@tubes, value), @books.credit + value, was, price)
+      or (price <= @books.credit and is_worse(@tubes, @books.credit, was, price))
+  } else {
+    is_worse(@tubes, @books.credit, was, price)
+  }
+}
+
+// The new price can't be settled, and either the old one could, or only the new one ends the
+// charge.
+spec fn is_worse(tubes: [Tube], credit: Int, was: Int, price: Int) -> Bool {
+  not change.holds_exactly(tubes, left_to_pay(credit, price))
+    and (change.holds_exactly(tubes, left_to_pay(credit, was)) or price <= credit < was)
 }
 
 // A charge's test: it could be settled if this coin were credited, and in its place.
@@ -172,6 +256,10 @@ spec fn left_to_pay(credit: Int, price: Int) -> Int {
 spec fn with_coin(tubes: [Tube], value: Int) -> [Tube] {
   at = tubes.find_where(tube => can_take(tube, value)) else return tubes
   tubes.with_item_at(at, Tube { ..tubes[at], count: tubes[at].count + 1 })
+}
+
+spec fn CoinBox.tubes_with(self, coin: Value?) -> [Tube] {
+  if coin is some(value) { with_coin(@tubes, value) } else { @tubes }
 }
 
 // That box's charge is sold if the tubes hold its change, or else called off and being refunded.

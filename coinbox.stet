@@ -100,11 +100,20 @@ pub type CoinBox {
   }
   // Each account has its own way in, and whatever changes the books reports it.
   claim every method except [tick, watch_exit, take_coin] { @books.accepted == old @books.accepted }
-  claim every method except [sell, open_charge, tick, count_down, finish_sorting, settle_charge] {
-    @books.sales == old @books.sales
-  }
+  claim every method except [
+    sell,
+    open_charge,
+    change_price,
+    tick,
+    count_down,
+    finish_sorting,
+    give_up_on_coin,
+    settle_charge,
+  ] { @books.sales == old @books.sales }
   claim every method except [tick, watch_tubes, repay] { @books.change == old @books.change }
-  claim every pub method except [tick, sell, open_charge, refund, repay] { @books == old @books }
+  claim every pub method except [tick, sell, open_charge, change_price, refund, repay] {
+    @books == old @books
+  }
   claim every method { is_reported(old @books, @books, Journal.record.calls) }
   // Only an attendant changes the figures without a report, so a program knows when to save them.
   claim every pub method except [restock, empty_cashbox, unlock] {
@@ -115,8 +124,8 @@ pub type CoinBox {
         and @tubes == old @tubes
     }
   }
-  // Whatever leaves the coils gets one report. These three helpers each do only part of that.
-  claim every method except [decide, turn_away, begin] {
+  // Whatever leaves the coils gets one report. These four helpers each do only part of that.
+  claim every method except [decide, turn_away, begin, settle_charge] {
     @answers_each_coin(old self, Journal.record.calls)
   }
   // Only a tick locks the box, and only `unlock` unlocks it. Meanwhile it admits and sells nothing.
@@ -126,31 +135,35 @@ pub type CoinBox {
   }
   // A locked box has no charge open, so unlocking it can't lead to a sale.
   claim if @is_locked { @charge is none }
-  // A charge keeps its price until it ends, which is reported once, as sold or as called off.
-  claim every method except [open_charge] { @charge == old @charge or @charge is none }
+  // Only `change_price` gives a charge another price. Its end is reported once, as sold or as
+  // called off.
+  claim every method except [open_charge, change_price] {
+    @charge == old @charge or @charge is none
+  }
   claim every method except [
     open_charge,
+    change_price,
     refund,
     tick,
     watch_exit,
     count_down,
     finish_sorting,
+    give_up_on_coin,
     settle_charge,
   ] { @charge == old @charge }
   claim every method except [sell, open_charge] {
     @reports_end_once(old self, Journal.record.calls)
   }
-  // While a charge stays open, only a tick changes what its coins were judged by.
+  // While a charge stays open, only a tick changes its credit, the tubes or what's moving.
   claim every pub method except [tick] {
     if old @charge is not none and @charge is not none {
-      @charge == old @charge
-        and @tubes == old @tubes
-        and @books.credit == old @books.credit
-        and @phase == old @phase
+      @tubes == old @tubes and @books.credit == old @books.credit and @phase == old @phase
     }
   }
   // Nothing else pays from the tubes.
-  claim every pub method except [tick, sell, open_charge, refund] { Mechanism.push never called }
+  claim every pub method except [tick, sell, open_charge, change_price, refund] {
+    Mechanism.push never called
+  }
   // Only a tick ends a coin's movement, or counts down to that.
   claim every pub method except [tick] {
     old @phase is :idle or (@phase == old @phase and @phase_ticks_left == old @phase_ticks_left)
@@ -256,9 +269,9 @@ pub fn CoinBox.tick(edit self, reading: Reading) uses Journal, Mechanism {
     @phase is not :sorting
   }
 
-  // A charge is settled on the tick that the sorter goes back behind the coin that covers it.
-  // Locking calls it off, and nothing else in a tick ends it.
-  spec settles = (old self).is_sale_due() and not is_pulled
+  // A covered charge is settled on the tick that the sorter goes back, or that the coin that's due
+  // is given up on. Locking calls it off, and nothing else in a tick ends it.
+  spec settles = (old self).settles_on(reading.beams)
   claim if settles {
     @has_settled(old self)
   } else {
@@ -278,6 +291,13 @@ pub fn CoinBox.tick(edit self, reading: Reading) uses Journal, Mechanism {
   claim if is_calm and gain == 0 and not is_pulled and (old self).can_settle() {
     if settles { @final_debts() == old @books.debts } else { @can_settle() }
   }
+
+  // A calm tick also keeps what `change_price` relies on, and takes no charge's change away.
+  claim if is_calm and gain == 0 and @charge is not none and (old self).is_assured() {
+    @is_assured()
+  }
+
+  claim if is_calm and settles { @tubes == old @tubes }
 
   // A tube is given up on, and reported, just when its coin hasn't fallen in time.
   claim every at, tube in old @tubes {

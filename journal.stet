@@ -49,8 +49,9 @@ spec fn CoinBox.has_grounds_for(self, event: Event, reading: Reading) -> Bool {
   match event {
     :credited(_) | :paid(_) | :owed(_) => true
     :repaid(_) | :price_changed(_, _) => false
-    :sold(price) => @charge == price and @is_sale_due() and not @exit.sees_pull(reading.beams)
-    :called_off(price) => @charge == price and (@is_sale_due() or @exit.sees_pull(reading.beams))
+    :sold(price) => @charge == price and @settles_on(reading.beams)
+    :called_off(price) =>
+      @charge == price and (@settles_on(reading.beams) or @exit.sees_pull(reading.beams))
     :returned(value, reason) => (value is none) == (reason is :unreadable | :unknown | :ambiguous)
     :unconfirmed(value) => @phase is :admitting(_, due) and due == value
     :stray_coin => @sees_stray(reading.beams)

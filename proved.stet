@@ -23,11 +23,17 @@ pub fn run_without_heap(edit box: CoinBox, reading: Reading, price: Size) {
     box.tick(reading)
     box.sell(price) catch _ {}
     box.open_charge(price) catch _ {}
+    box.change_price(price) catch _ {}
     box.refund() catch _ {}
   }
 }
 
-pub type Call = tick(Reading) | sell(coinbox.Amount) | open_charge(coinbox.Amount) | refund
+pub type Call =
+  | tick(Reading)
+  | sell(coinbox.Amount)
+  | open_charge(coinbox.Amount)
+  | change_price(coinbox.Amount)
+  | refund
 
 // No call crashes or hangs a box that's running, for as long as its takings fit in an Int.
 pub fn run_without_panic(edit box: CoinBox, call: Call) {
@@ -41,6 +47,7 @@ pub fn run_without_panic(edit box: CoinBox, call: Call) {
       :tick(reading) => box.tick(reading)
       :sell(price) => box.sell(price) catch _ {}
       :open_charge(price) => box.open_charge(price) catch _ {}
+      :change_price(price) => box.change_price(price) catch _ {}
       :refund => box.refund() catch _ {}
     }
   }
