@@ -1,4 +1,5 @@
-// Times a tick, the planning of change from full tubes, and the slowest tick of a charge.
+// Times a tick, the planning of change from full tubes, and a charge's slowest tick and
+// change of price.
 
 import coinbox {
   CoinBox, Currency, Denomination, Event, Figures, Journal, Mechanism, Reading, Route, Tube, Value,
@@ -55,13 +56,21 @@ fn revalued(currency: Currency) -> Currency {
   dearer
 }
 
-// A plan costs most when it's for all that the tubes hold. So the first coin brings the credit to
-// just that, the second comes back, and then a refund begins. Returns the time of each tick.
-fn time_largest_charge(fresh: CoinBox) -> List<Duration> {
-  stock = fresh.tubes.sum(tube => Int(tube.value) * tube.count)
-  credit = stock - fresh.currency.denominations[0].value
+fn stock_of(box: CoinBox) -> Int { box.tubes.sum(tube => Int(tube.value) * tube.count) }
+
+// A plan costs most when it's for all that the tubes hold. This box's credit is a dot short of
+// that.
+fn with_largest_credit(fresh: CoinBox) -> CoinBox {
+  credit = stock_of(fresh) - fresh.currency.denominations[0].value
   figures = Figures { ..fresh.figures(), accepted: credit, credit }
-  var box = CoinBox.restart(fresh.currency, figures, simulator.settings)
+  CoinBox.restart(fresh.currency, figures, simulator.settings)
+}
+
+// The first coin is taken, the second comes back, and then a refund begins. Returns the time of
+// each tick.
+fn time_largest_charge(fresh: CoinBox) -> List<Duration> {
+  stock = stock_of(fresh)
+  var box = with_largest_credit(fresh)
   var machine = Machine.new(fresh.tubes), times = List<Duration>()
 
   with Mechanism = edit machine, Journal = (Nothing {}) { box.open_charge(2 * stock) }
@@ -91,6 +100,26 @@ fn slowest_tick(fresh: CoinBox) -> Duration {
   for _ in 0..9 { visits.push(time_largest_charge(fresh)) }
   medians = List.filled_by(visits[0].size, at => visits.map(times => times[at]).sorted()[4])
   medians.max() else panic("a visit has ticks")
+}
+
+// The median time of a change to a price of 0 while a coin is due, which plans with and without it.
+fn largest_change_of_price(fresh: CoinBox) -> Duration {
+  var box = with_largest_credit(fresh), machine = Machine.new(fresh.tubes)
+  with Mechanism = edit machine, Journal = (Nothing {}) { box.open_charge(2 * stock_of(fresh)) }
+  machine.insert(:dot)
+  while not box.is_busy() {
+    reading = machine.step()
+    with Mechanism = edit machine, Journal = (Nothing {}) { box.tick(reading) }
+  }
+
+  var times = List<Duration>()
+  for _ in 0..9 {
+    start = Clock.monotonic()
+    with Mechanism, Journal = (Nothing {}) { box.change_price(0) }
+    times.push(Clock.monotonic() - start)
+  }
+
+  times.sorted()[4]
 }
 
 fn main() {
@@ -126,4 +155,6 @@ fn main() {
   at_limits = CoinBox.new(revalued(currency), huge.tubes, simulator.settings)
   Console.print("the slowest tick of a charge: {slowest_tick(one_of_each)}")
   Console.print("the same, with coins near 65,535: {slowest_tick(at_limits)}")
+  Console.print("the largest change of price: {largest_change_of_price(one_of_each)}")
+  Console.print("the same, with coins near 65,535: {largest_change_of_price(at_limits)}")
 }
