@@ -49,6 +49,7 @@ demo/main.stet is a longer one that takes coins before it knows the price, with 
 |-|-|
 | `tick(reading)` | Takes one reading of the sensors, and moves the gate, the sorter and the tubes. It never waits, though it plans change for each coin of a charge or a payout (see Speed). |
 | `open_charge(price)` | Opens a charge, which the box sees through, or fails with the reason. If the credit covers the price already, it's just `sell`. |
+| `change_price(price)` | Gives the open charge a new price and keeps the credit, or fails with the reason. |
 | `charge`, `amount_due()`, `acceptable_coins()` | Show the open charge's price, how much is due, and which denominations would pass, in the currency's order. With nothing due, the last two are 0 and empty. |
 | `sell(price)` | Takes the price from the credit and pays the rest as change, or fails with the reason. |
 | `refund()` | Calls off any charge, and pays back the credit. What the tubes can't pay becomes a debt. |
@@ -61,12 +62,25 @@ demo/main.stet is a longer one that takes coins before it knows the price, with 
 While a charge is open, the box judges each good coin as if it were already credited, and counted where it would be sent. If the credit would then cover the price, the working tubes must hold the exact change. If not, they must be able to refund the whole credit exactly. A coin that fails comes back as `:returned(value, :no_exact_change)`. Meanwhile another charge, `sell` and `restock` fail with `:charge_open`.
 
 A charge ends with one of two reports:
-- `:sold(price)`, on the tick that the sorter is sent back behind the coin that covers it. The change follows. **Wait for this report before you print,** since a charge with nothing due can still be called off.
+- `:sold(price)`, on the tick that the sorter is sent back behind the coin that covers it, or as below after a change of price. The change follows. **Wait for this report before you print,** since a charge with nothing due can still be called off.
 - `:called_off(price)`, if you call `refund`, if the box locks, or if the exact change has gone by the time of the sale. In that last case the box starts the refund itself. After locking, the credit stays.
 
 A charge has no time limit, and it may be that no coin would pass, so give visitors a way to ask for a refund.
 
 With no charge open, the box takes any good coin, and a refund can leave a debt. To take coins only toward a charge, set `needs_charge: true` in its `Settings`. A good coin then comes back as `:no_charge_open`.
+
+### Changing the price
+If a visitor adds or drops a page, call `change_price(price)`. The price may go up or down, any number of times, and may be 0. The box reports `:price_changed(old, new)`, even if they're the same, and the credit stays. If the box is idle and the credit covers the new price, `:sold(price)` comes right after.
+
+It also works while a coin is on its way in, up to the moment of the sale. That coin counts toward the new price, and any sale waits for it: until the sorter is sent back, or until right after `:unconfirmed`, if its time to pass runs out.
+
+It fails with `:locked`, or else `:no_charge_open`, or else with `:no_exact_change` if the new price would leave the visitor worse off:
+- The credit covers it, and the working tubes don't hold the exact change. A coin that's due at the exit sensor may never come, so the box asks that both with it and without it.
+- A coin on its way in covers the old price but not the new, and the credit with that coin couldn't be refunded.
+
+Neither counts where the old price was covered and its change has already gone.
+
+**A refused change reports nothing, and the charge may still be sold at its old price.** So show and print the new job only if the call succeeds. After `:no_exact_change`, you can try again after the next report, or offer the old job or a refund.
 
 ## Tubes that are out of use
 A tube is *jammed* if it gives no coin in time. It's *suspect* if a stray passes the exit sensor while the sorter leads to it, since it may then hold a wrong coin. The box reports `:jammed(tube)` or `:suspect(tube)`, and `tubes` shows `is_jammed` or `is_suspect`. Such a tube isn't working: it neither pays nor takes coins, and doesn't count toward exact change. The attendant clears the jam or takes out the wrong coins, counts the rest and calls `restock`.
@@ -118,6 +132,8 @@ bench/main.stet measured these on one x86-64 core. A tick takes about 4 ns on av
 
 The slowest tick is one that plans for all that the tubes hold. With the simulator's currency and a tube of 255 of each coin, it takes 11 µs of the 100 that a tick has. At the limits it takes 68 to 108 ms. **A charge's plan is made before the gate is told to open,** so if yours can take longer than a tick, add that time to `gate_ticks`. `acceptable_coins` makes a plan for each denomination, which comes to about 60 µs and half a second in those two cases, and allocates its list. So call it when a charge opens and after a report, and not on every tick.
 
+`change_price` plans only if the credit, with any coin that's due, covers the old price or the new. It then usually makes one or two plans, and four at most. With two, it takes 20 to 29 µs and 147 to 179 ms in the same two cases. No tick runs meanwhile, so if that can be longer than a tick, call it only when the box isn't busy, or a coin could pass the exit sensor unseen.
+
 ## What's proved
 The proofs are about what the box is told by its sensors and settings, and what it tells the two ports. They can't say that the hardware obeys, or that a tube holds what the box has counted. They assume that your providers don't call the two ports themselves.
 
@@ -128,21 +144,22 @@ The proofs are about what the box is told by its sensors and settings, and what 
 - **Routing.** A credited coin is counted in just one place, which is where the sorter is told to send it: the first working tube of its value that has room, or else the cashbox. After `sorter_ticks`, the sorter goes back to the cashbox. Nothing else changes those counts, except a coin that falls, `restock` and `empty_cashbox`.
 - **Suspect tubes.** A tube becomes suspect exactly when a stray passes while the sorter is told to lead to it, and only `restock` clears that.
 - **Sales.** `sell` goes ahead exactly when the box is idle and unlocked, no charge is open, the credit covers the price, and some choice of coins in the working tubes makes the exact change. A refused sale moves no money.
-- **Charges.** One is refused just when the box is locked, busy or has one open, or the credit covers it and the change isn't there. It keeps its price, and its end is reported once, as sold or as called off. It's sold exactly when the sorter goes back behind a coin that covers it, the box hasn't locked, and the tubes hold the change. Only a refund, locking or want of that change calls it off. `amount_due` is what the credit lacks, and `acceptable_coins` lists just the denominations that pass. A coin that passes is never returned for want of change.
-- **No debt from a charge.** Once a coin has been taken toward a charge, neither its sale nor the refund that calls it off leaves a debt, unless a tube jams, a coin spills or a stray heads for a tube once the gate has opened for that coin. That's proved a call at a time: each keeps what the next one needs. It doesn't cover refunding the credit that's left after locking or a restart.
+- **Charges.** One is refused just when the box is locked, busy or has one open, or the credit covers it and the change isn't there. Only `change_price` changes its price. Its end is reported once, as sold or as called off, with the last price that it was given. A tick sells it exactly when the credit covers it, the sorter goes back or a due coin's time runs out, the box hasn't locked, and the tubes hold the change. Only a refund, locking or want of that change calls it off. `amount_due` is what the credit lacks, and `acceptable_coins` lists just the denominations that pass. A coin that passes is never returned for want of change.
+- **Changing the price.** It's refused for just the reasons above, and then reports nothing and leaves the price, the books and the tubes as they were. Otherwise it's reported once, with both prices, and it makes the sale exactly when the box is idle and the credit covers the new price. The credit changes only by that sale. It never calls a charge off, or leaves one covered and without its change unless it was so already.
+- **No debt from a charge.** Once a coin has been taken toward a charge, and however its price is changed, neither its sale nor the refund that calls it off leaves a debt, unless a tube jams, a coin spills or a stray heads for a tube once the gate has opened for that coin. That's proved a call at a time: each keeps what the next one needs. It doesn't cover refunding the credit that's left after locking or a restart.
 - **Paying.** A tube is pushed only if it has a coin, isn't jammed or suspect, and its coin is worth no more than the credit. Each coin gets exactly one push, after the one before it has fallen or been given up on. That coin counts as paid only when it's seen to fall, and the tube counts as jammed just when it doesn't fall in time. A payout ends with no credit left over.
 - **Debts.** A sale leaves no debt unless a tube jams or spills a coin. A refund, or the rest of a payout after a jam, pays the most that any choice of coins in the working tubes could, unless there's a later jam or spill. Only the remainder is owed.
 - **Locking.** The box locks exactly when the beams show a passage that ends further out than it began, and only `unlock` unlocks it. Meanwhile it opens the gate for nothing, gives no credit, and refuses charges, sales and refunds. A payout that has begun pays as much as it would have.
 - **Restarts.** A box that's started from another's figures has the same books, cashbox total, lock and tubes, is idle and has no charge. Figures are refused for just the two reasons above, so a box's own never are, and adding them up can't panic. Only `restock`, `empty_cashbox` and `unlock` change them without reporting an event. Saving them is your program's job.
 - **Learning.** Nothing is learned from drops of which more than half match one known denomination. A refusal for that reason is given only then, and names the earliest such denomination. Any refusal leaves the currency as it was.
-- **Running.** `tick`, `open_charge`, `sell` and `refund` allocate no memory, and neither hang nor panic, unless your providers do. They do panic if a reading names a tube that doesn't exist, or if the takings outgrow an Int.
+- **Running.** `tick`, `open_charge`, `change_price`, `sell` and `refund` allocate no memory, and neither hang nor panic, unless your providers do. They do panic if a reading names a tube that doesn't exist, or if the takings, with any coin that's due, outgrow an Int.
 
 ## What's only tested
 - Measuring a coin's features and speed, and telling whether its trace is readable. These are compared with plain versions, and the width and the gate's timing with coins whose true size and position are known.
 - The windows that learning makes, its other refusals and their order, and that good drops are learned.
 - That the largest coins are paid first, which is compared with every way to pay.
 - Which reason is given for a returned coin or a refused restock, and that a suspect tube's report comes just once, right after its stray's.
-- That a charge is reported as called off right after the passage outward, or before its refund pays anything.
+- That a charge is reported as called off right after the passage outward, or before its refund pays anything, and as sold right after its new price or an unconfirmed coin.
 - That moving coins end up where the commands should send them: the gate is open when a coin arrives, fakes come back even when they're close to a good coin, each coin lands where the box counts it, and a stray isn't sent to the tube of a coin that's admitted after it. Generated days in the simulator compare the books with where the coins really are. No real hardware has been tried.
 - That the figures read back from JSON as they were written.
 - That setting up a box, learning and the attendant's calls don't panic. Their indexes and sums are checked at run time, and restocking a tube that doesn't exist panics.
