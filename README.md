@@ -132,7 +132,7 @@ bench/main.stet measured these on one x86-64 core. A tick takes about 4 ns on av
 
 The slowest tick is one that plans for all that the tubes hold. With the simulator's currency and a tube of 255 of each coin, it takes 11 µs of the 100 that a tick has. At the limits it takes 68 to 108 ms. **A charge's plan is made before the gate is told to open,** so if yours can take longer than a tick, add that time to `gate_ticks`. `acceptable_coins` makes a plan for each denomination, which comes to about 60 µs and half a second in those two cases, and allocates its list. So call it when a charge opens and after a report, and not on every tick.
 
-`change_price` plans only if the credit, with any coin that's due, covers the old price or the new. It then usually makes one or two plans, and four at most. With two, it takes 20 to 29 µs and 147 to 179 ms in the same two cases. No tick runs meanwhile, so if that can be longer than a tick, call it only when the box isn't busy, or a coin could pass the exit sensor unseen.
+`change_price` plans only if the credit, with any coin that's due, covers the old price or the new. It then usually makes one or two plans, and four at most. With two, it takes 20 to 29 µs and 147 to 179 ms in the same two cases. No tick runs meanwhile, so if yours can take longer than a tick, a coin that's rolling then may be misread, or pass the exit sensor unseen.
 
 ## What's proved
 The proofs are about what the box is told by its sensors and settings, and what it tells the two ports. They can't say that the hardware obeys, or that a tube holds what the box has counted. They assume that your providers don't call the two ports themselves.

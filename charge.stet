@@ -120,7 +120,7 @@ fn CoinBox.would_spoil(edit self, coin: Value?, was: Amount, price: Amount) -> B
   not @can_pay_with(coin, payout) and @can_pay_with(coin, credit - was)
 }
 
-// How much more the open charge needs. It's 0 once a coin has covered that, or if none is open.
+// How much more the open charge needs. It's 0 once the credit covers that, or if none is open.
 pub fn CoinBox.amount_due(self) -> Amount {
   claim result == max(0, (@charge else 0) - @books.credit)
 
