@@ -74,6 +74,8 @@ If a visitor adds or drops a page, call `change_price(price)`. The price may go 
 
 It also works while a coin is on its way in, up to the moment of the sale. That coin counts toward the new price, and any sale waits for it: until the sorter is sent back, or until right after `:unconfirmed`, if its time to pass runs out.
 
+**A coin counts as on its way in only once the gate has opened for it.** A sale doesn't wait for one that's still in the slot or over the coils. That coin may then be taken with no charge open, and refunding it can leave a debt. `needs_charge` prevents that.
+
 It fails with `:locked`, or else `:no_charge_open`, or else with `:no_exact_change` if the new price would leave the visitor worse off:
 - The credit covers it, and the working tubes don't hold the exact change. A coin that's due at the exit sensor may never come, so the box asks that both with it and without it.
 - A coin on its way in covers the old price but not the new, and the credit with that coin couldn't be refunded.
@@ -85,7 +87,7 @@ Neither counts where the old price was covered and its change has already gone.
 ## Tubes that are out of use
 A tube is *jammed* if it gives no coin in time. It's *suspect* if a stray passes the exit sensor while the sorter leads to it, since it may then hold a wrong coin. The box reports `:jammed(tube)` or `:suspect(tube)`, and `tubes` shows `is_jammed` or `is_suspect`. Such a tube isn't working: it neither pays nor takes coins, and doesn't count toward exact change. The attendant clears the jam or takes out the wrong coins, counts the rest and calls `restock`.
 
-The beams can't show every swap. Two coins may pass touching, or a stuck coin may pass in place of an admitted one that comes back, or that follows only after the sorter has gone back. A wrong coin can then land in a tube that stays in use, and be paid as change.
+The beams can't show every swap. Two coins that are closer together than the two beams are read as one, or a stuck coin may pass in place of an admitted one that comes back, or that follows only after the sorter has gone back. A wrong coin can then land in a tube that stays in use, and be paid as change.
 
 To try a stray in the simulator, call `machine.loosen(piece)`. The simulator panics at any slip in sorting, unless you make it with `Machine.new(tubes, is_lenient: true)`. It then lets off a wrong or overfull tube, and a sorter that's late or moves on a coin, from `loosen` until its track is empty. Pushing a tube that holds a wrong coin always panics.
 
@@ -135,22 +137,33 @@ The slowest tick is one that plans for all that the tubes hold. With the simulat
 `change_price` plans only if the credit, with any coin that's due, covers the old price or the new. It then usually makes one or two plans, and four at most. With two, it takes 20 to 29 µs and 147 to 179 ms in the same two cases. No tick runs meanwhile, so if yours can take longer than a tick, a coin that's rolling then may be misread, or pass the exit sensor unseen.
 
 ## What's proved
-The proofs are about what the box is told by its sensors and settings, and what it tells the two ports. They can't say that the hardware obeys, or that a tube holds what the box has counted. They assume that your providers don't call the two ports themselves.
+The proofs are about what the box is told by its sensors and settings, and what it tells the two ports. They can't say that the hardware obeys, or that a tube holds what the box has counted. They assume that your providers don't call the two ports themselves. Three more limits apply to every rule:
+- A passage is what the exit sensor's beams show. They can't tell which coin passed, and can read two close coins as one, or miss both. So a stray can earn another coin's credit, or go unreported.
+- A rule that spans several calls is proved a call at a time: each keeps what the next one needs.
+- Only the figures outlast a restart. An open charge, or a coin that's due at the exit sensor, is dropped with no report.
 
-- **Books.** Money accepted always equals sales, change, remaining credit and recorded debts. The events that a call reports add up to what it changed in the books.
-- **Credit.** It's given exactly when something passes the exit sensor inward while an admitted coin is due. It's that coin's value, given once, and a coin is admitted only if its features match exactly one denomination. No two denominations have the same value. The beams can't show that what passed is that very coin.
-- **The gate.** It opens for a recognized coin exactly when the box is idle and unlocked, the exit sensor is clear, anything that was turned away has had time to reach the gate, any stray has had time to land, the coin passes the open charge's test (or with none open, `needs_charge` is off), and the gate can open in time at the fastest steady speed that the coin's readings allow. It's open only while that coin is due, for `passage_ticks` at most, and never while something is over the coils.
+Within those limits, these rules are proved:
+
+- **Books.** Money accepted always equals sales, change, remaining credit and recorded debts. The events that a call reports add up to what it changed in the books. Only credited coins count as accepted, so the books leave out any stray or unconfirmed coin that the box has kept.
+- **Credit.** A coin is admitted, by opening the gate, only if its features match exactly one denomination. It earns its value, once, exactly when something passes the exit sensor inward while it's due there. No two denominations have the same value.
+- **The gate.** It's open only while an admitted coin is due, for `passage_ticks` at most, and never while something is over the coils. It opens for a recognized coin exactly when all of these hold:
+  - The box is idle and unlocked, and the exit sensor is clear.
+  - Anything that was turned away has had time to reach the gate, and any stray has had time to land.
+  - The coin passes the test under [Charges](#charges) or, if no charge is open, `needs_charge` is off.
+  - The gate can open in time, at the fastest steady speed that the coin's readings allow.
 - **Reports.** Whatever leaves the coils is reported once, as credited, returned or unconfirmed. Coins that are over the coils together get one report. An admitted coin that gets no credit is reported as unconfirmed, with its value. A stray, a tube that becomes suspect, a passage outward, a jam and a coin that falls unasked are reported when they happen, and on no other tick.
 - **Routing.** A credited coin is counted in just one place, which is where the sorter is told to send it: the first working tube of its value that has room, or else the cashbox. After `sorter_ticks`, the sorter goes back to the cashbox. Nothing else changes those counts, except a coin that falls, `restock` and `empty_cashbox`.
 - **Suspect tubes.** A tube becomes suspect exactly when a stray passes while the sorter is told to lead to it, and only `restock` clears that.
 - **Sales.** `sell` goes ahead exactly when the box is idle and unlocked, no charge is open, the credit covers the price, and some choice of coins in the working tubes makes the exact change. A refused sale moves no money.
-- **Charges.** One is refused just when the box is locked, busy or has one open, or the credit covers it and the change isn't there. Only `change_price` changes its price. Its end is reported once, as sold or as called off, with the last price that it was given. A tick sells it exactly when the credit covers it, the sorter goes back or a due coin's time runs out, the box hasn't locked, and the tubes hold the change. Only a refund, locking or want of that change calls it off. `amount_due` is what the credit lacks, and `acceptable_coins` lists just the denominations that pass. A coin that passes is never returned for want of change.
-- **Changing the price.** It's refused for just the reasons above, and then reports nothing and leaves the price, the books and the tubes as they were. Otherwise it's reported once, with both prices, and it makes the sale exactly when the box is idle and the credit covers the new price. The credit changes only by that sale. It never calls a charge off, or leaves one covered and without its change unless it was so already.
-- **No debt from a charge.** Once a coin has been taken toward a charge, and however its price is changed, neither its sale nor the refund that calls it off leaves a debt, unless a tube jams, a coin spills or a stray heads for a tube once the gate has opened for that coin. That's proved a call at a time: each keeps what the next one needs. It doesn't cover refunding the credit that's left after locking or a restart.
-- **Paying.** A tube is pushed only if it has a coin, isn't jammed or suspect, and its coin is worth no more than the credit. Each coin gets exactly one push, after the one before it has fallen or been given up on. That coin counts as paid only when it's seen to fall, and the tube counts as jammed just when it doesn't fall in time. A payout ends with no credit left over.
+- **Opening a charge.** It's refused exactly when the box is locked, is busy or has one open, or when the credit covers the price and the exact change isn't there. After that, only `change_price` changes its price.
+- **Paying toward a charge.** `amount_due` is what the credit lacks. While money is due, `acceptable_coins` lists just the denominations that pass the charge's test. A coin that passes that test is never returned for want of change.
+- **Ending a charge.** Its end is reported once, as sold or as called off, with the last price that it was given. A tick ends a charge that the credit covers when the sorter goes back, or when an admitted coin's time runs out. It's then sold if the box hasn't locked and the tubes hold the exact change, and no other tick sells it. Only a refund, locking or want of that change calls a charge off.
+- **Changing the price.** It's refused for just the reasons under [Changing the price](#changing-the-price), and then reports nothing and leaves the price, the books and the tubes as they were. Otherwise it's reported once, with both prices, and it makes the sale exactly when the box is idle and the credit covers the new price. The credit changes only by that sale. The call never calls a charge off. If the credit covers the new price, the tubes hold its change, unless the old price was covered too and its change had already gone.
+- **No debt from a charge.** Once a coin has been credited toward a charge, neither its sale nor the refund that calls it off leaves a debt, however its price is changed. That holds unless a tube jams, a coin spills or a stray heads for a tube after the gate has opened for that coin. It doesn't cover credit that's left after locking or a restart, or a coin that's admitted just after the charge has ended.
+- **Paying.** A tube is pushed only if it has a coin, isn't jammed or suspect, and its coin is worth no more than the credit. Each coin gets exactly one push, after the one before it has fallen or been given up on. That coin counts as paid only when it's seen to fall, and the tube counts as jammed just when it doesn't fall in time. When a payout ends, all the credit has been paid or recorded as owed.
 - **Debts.** A sale leaves no debt unless a tube jams or spills a coin. A refund, or the rest of a payout after a jam, pays the most that any choice of coins in the working tubes could, unless there's a later jam or spill. Only the remainder is owed.
 - **Locking.** The box locks exactly when the beams show a passage that ends further out than it began, and only `unlock` unlocks it. Meanwhile it opens the gate for nothing, gives no credit, and refuses charges, sales and refunds. A payout that has begun pays as much as it would have.
-- **Restarts.** A box that's started from another's figures has the same books, cashbox total, lock and tubes, is idle and has no charge. Figures are refused for just the two reasons above, so a box's own never are, and adding them up can't panic. Only `restock`, `empty_cashbox` and `unlock` change them without reporting an event. Saving them is your program's job.
+- **Restarts.** A box that's started from another's figures has the same books, cashbox total, lock and tubes, is idle and has no charge. Figures are refused exactly when the accounts don't balance or the cashbox is more than was accepted. A box's own are never refused, and adding up the accounts can't panic. Only `restock`, `empty_cashbox` and `unlock` change the figures without reporting an event. Saving them is your program's job.
 - **Learning.** Nothing is learned from drops of which more than half match one known denomination. A refusal for that reason is given only then, and names the earliest such denomination. Any refusal leaves the currency as it was.
 - **Running.** `tick`, `open_charge`, `change_price`, `sell` and `refund` allocate no memory, and neither hang nor panic, unless your providers do. They do panic if a reading names a tube that doesn't exist, or if the takings, with any coin that's due, outgrow an Int.
 
