@@ -2,7 +2,7 @@ import runtime
 import sim
 import tasks
 import ./currency { Match }
-import ./trace
+import ./trace { Features }
 
 fn run(edit machine: Machine, ticks: Int) -> List<Reading> {
   List.filled_by(ticks, _ => machine.step())
@@ -142,4 +142,44 @@ test "a coin that's let go from rest is as wide as the ones that were dropped to
   taught = learned.denominations[0].width
   coin = trace.features_of(record_drop(:tome, 0.0, 8), settings.threshold) else panic("it's one")
   expect taught.low <= coin.width <= taught.high
+}
+
+// Records the coils while a piece is let past them on a thread. Every few millimeters it may stand
+// still, and then it goes on at any speed from 3 cm/s to 3 m/s.
+fn record_on_thread(piece: Piece, seed: Int) -> List<Sample> {
+  var machine = Machine.new([], seed), hand = random.new(seed), drop = List<Sample>()
+  machine.insert(piece)
+  while machine.rolling[0].trailing_edge() < rear_coil_at + 3.0 {
+    pause = if hand.below(4) == 0 { hand.below(3000) } else { 0 }
+    speed = 0.3 * (0.01).pow(hand.float())
+    until = machine.rolling[0].at + 20.0 * hand.float()
+    for _ in 0..pause { drop.push(machine.read_coils()) }
+    while machine.rolling[0].at < until {
+      machine.rolling[0].at += speed
+      drop.push(machine.read_coils())
+    }
+  }
+
+  drop
+}
+
+test "however a piece pauses or changes speed, it's taken for its own worth or for nothing" {
+  set_time_limit(120s)
+  learned = learn_currency()
+  piece = each(Piece.all)
+  for seed in 0..1000 {
+    drop = record_on_thread(piece, seed)
+    measured = trace.features_of(drop, settings.threshold) else panic("it's one coin")
+
+    // Chance seldom gets the timing just right, so suppose too that a practiced hand always does.
+    forged = learned.denominations.map(coin => Features {
+      ..measured,
+      width: coin.width.low,
+      fill: coin.fill.low,
+    })
+
+    for features in forged + [measured] {
+      if learned.recognize(features) is :one(value) { expect value == piece.worth }
+    }
+  }
 }
