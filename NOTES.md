@@ -20,6 +20,7 @@
 11. A charge is sold at most once, at the last price that it was given, and never after it's called off.
 12. A good coin that passes a charge's test isn't turned away for want of change. The test counts the coin as credited, and as being where it would be sent. The working tubes must then hold the exact change if the credit covers the price, or else exactly the whole credit.
 13. I keep every coin's credit when the price changes, and never have to put it in again.
+14. Pausing or slowing a washer over the coils never earns me credit, once the denominations have been taught with a dip. A good coin that pauses may come back, but never earns another value.
 
 ## Other rules
 - A sale ends the visit: all the credit that's left is paid as change, the largest coins first. A price of 0 is allowed.
@@ -44,5 +45,5 @@
 - A reading that names no real tube is the caller's mistake, and `tick` panics.
 - Debts are kept as one total, and each is reported when it arises. They're repaid by hand, never from the tubes, and then count as change, as refunds do.
 - No two denominations have the same value. Their windows may overlap, and a coin in the overlap comes back.
-- Learning is refused if a drop is unreadable, or if a feature varies among the drops by more than 15%. The caller can change that limit.
+- Learning is refused if a drop is unreadable, or if a feature varies among the drops by more than 15%. For the dip, that's 15% of the coin's whole level. The caller can change that limit.
 - Learning is also refused if more than half of the drops match one known denomination, and names the earliest such one. The other refusals come first. A smaller overlap is learned, even if that makes a known coin ambiguous. Adding a saved denomination has no such check.

@@ -127,6 +127,8 @@ A coin that was moving at the cut may be miscounted. One on its way in may earn 
 3. Provide the `Journal` port, whose events are in journal.stet. The package saves nothing itself.
 4. Call `tick` at a steady rate, such as the simulator's 10,000 times a second. One task owns the box, and makes its other calls between ticks.
 
+**Teach again any saved denomination whose `dip` is none.** The dip is how far the front coil's level sinks in the middle of a coin, and it's what gives a washer away however it's paused or slowed. A denomination that was saved without one still loads and takes its coins, but may also take such a washer. Teach them all on a `Currency.new()`, and save those.
+
 A coin's value can be up to 65,535, and a tube can hold up to 255 coins.
 
 ## Speed

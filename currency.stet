@@ -8,7 +8,17 @@ pub type Value = u16 where it > 0
 // The range that one feature may have, including both ends.
 pub data Window { low: Int, high: Int }
 
-pub data Denomination { value: Value, core: Window, surface: Window, width: Window, fill: Window }
+pub data Denomination {
+  value: Value,
+  core: Window,
+  surface: Window,
+  width: Window,
+  fill: Window,
+
+  // One that was saved without this takes any dip, so it can't be sure to tell a washer from its
+  // coin until it's taught again.
+  dip: Window? = none,
+}
 
 pub type Currency { pub readonly denominations: List<Denomination> = [] }
   claim @denominations.all_distinct(each => each.value)
@@ -19,8 +29,9 @@ pub data Teaching {
   // Fewer drops than this say too little about how the coins vary.
   min_drops: Int = 8,
 
-  // How far a feature may vary among the drops, in percent of its highest reading. More than this
-  // suggests that a wrong coin was among them, which would widen the window to let slugs in.
+  // How far a feature may vary among the drops, in percent of its highest reading, or for the dip,
+  // of the coin's whole level. More than this suggests that a wrong coin was among them, which
+  // would widen the window to let slugs in.
   max_spread_percent: u8 = 15,
 }
 
@@ -99,6 +110,7 @@ pub fn Currency.learn(
     surface: window_around(seen.map(coin => coin.surface), teaching),
     width: window_around(seen.map(coin => coin.width), teaching),
     fill: window_around(seen.map(coin => coin.fill), teaching),
+    dip: window_around_dips(seen.map(coin => coin.dip), teaching),
   }
 
   if @has(value) { fail :already_known }
@@ -120,6 +132,19 @@ fn window_around(readings: [Int], teaching: Teaching) -> Window fails LearnError
 
   // Coins in use vary more than a handful of samples do, even if those happen to be all alike.
   margin = spread / 2 + high / 100 + 1
+  Window { low: low - margin, high: high + margin }
+}
+
+// A solid coin's dip is all noise, and grows the longer that it's watched. So dips are judged
+// against the coin's whole level, which is 1000, and not against each other.
+fn window_around_dips(dips: [Int], teaching: Teaching) -> Window fails LearnError {
+  low = dips.min() else fail :too_few_drops
+  high = dips.max() else fail :too_few_drops
+  spread = high - low
+  if spread * 100 > 1000 * Int(teaching.max_spread_percent) { fail :drops_disagree }
+
+  // The window only has to tell a hole from none, so it's wide enough to cost no good coin.
+  margin = spread / 2 + 100
   Window { low: low - margin, high: high + margin }
 }
 
@@ -149,6 +174,7 @@ fn Denomination.admits(self, coin: Features) -> Bool {
     and @surface.has(coin.surface)
     and @width.has(coin.width)
     and @fill.has(coin.fill)
+    and (@dip?.has(coin.dip) else true)
 }
 
 fn Window.has(self, reading: Int) -> Bool { @low <= reading <= @high }
@@ -176,4 +202,5 @@ spec fn matches(coin: Features, denomination: Denomination) -> Bool {
     and denomination.surface.low <= coin.surface <= denomination.surface.high
     and denomination.width.low <= coin.width <= denomination.width.high
     and denomination.fill.low <= coin.fill <= denomination.fill.high
+    and if denomination.dip is some(dip) { dip.low <= coin.dip <= dip.high } else { true }
 }

@@ -31,6 +31,7 @@ test "a coin has to match in every feature" {
   expect currency.recognize(Features { ..coin(1000), surface: 507 }) == :unknown
   expect currency.recognize(Features { ..coin(1000), width: 1978 }) == :unknown
   expect currency.recognize(Features { ..coin(1000), fill: 988 }) == :unknown
+  expect currency.recognize(Features { ..coin(1000), dip: 101 }) == :unknown
 }
 
 test "a coin that matches two denominations is neither" {
@@ -134,4 +135,20 @@ test "a faint coin is still known if one sample reads one lower" {
   var currency = Currency.new()
   currency.learn(5, List.filled(8, faint_drop(0)), 8)
   expect currency.recognize(trace.features_of(faint_drop(1), 8) else panic("it's one")) == :one(5)
+}
+
+// A drop whose front level falls from 1000 by this much, too briefly to move its fill.
+fn drop_with_dip(dip: u16) -> List<Sample> {
+  var slow = drop(1000).flat_map(sample => List.filled(100, sample))
+  slow[50].front -= dip
+  slow
+}
+
+test "dips may vary by 15% of the coin's whole level" {
+  var currency = Currency.new()
+  solid = drops(1000, step: 0)
+  expect currency.learn(5, solid + [drop_with_dip(151)], threshold) fails :drops_disagree
+
+  currency.learn(5, solid + [drop_with_dip(150)], threshold)
+  expect currency.denominations[0].dip == Window { low: -175, high: 325 }
 }

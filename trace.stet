@@ -1,4 +1,4 @@
-// Reduces a coin's magnetic trace to four integers as it rolls, without storing the trace.
+// Reduces a coin's magnetic trace to five integers as it rolls, without storing the trace.
 //
 // A coin passes two coils, which are closer together than the smallest coin is wide. The front one
 // runs at a low frequency and senses the coin's core. The rear one runs at a high frequency and
@@ -11,12 +11,18 @@ pub data Sample { front: u16, rear: u16 }
 // should stay under a quarter of it.
 pub type Threshold = u16 where it >= 2
 
-// None of these depends on the coin's speed, though gathering speed moves `fill` a little.
+// `width` and `fill` come from timing. They hold at any speed for a coin that rolls freely, though
+// gathering speed moves `fill` a little, but a visitor who holds a coin back can forge both. The
+// others come from levels alone.
 pub data Features {
   core: Int,     // The front coil's highest level.
   surface: Int,  // The rear coil's highest level.
   width: Int,    // The coin's width, in thousandths of the gap between the coils.
   fill: Int,     // The front coil's mean level, in thousandths of its highest. A hole lowers it.
+
+  // The most that the front coil's level fell and then rose again, in thousandths of its highest.
+  // It's near 0 for a solid coin.
+  dip: Int = 0,
 }
 
 pub data Coin {
@@ -34,7 +40,15 @@ const stuck_age: u32 = u32.max_value()
 type Stage = waiting | covered | passed | covered_again | passed_again
 
 // What one coil has seen of the current trace. Times count from the trace's first tick.
-type Pulse { stage: Stage = :waiting, start: u32 = 0, end: u32 = 0, peak: u16 = 0, area: Int = 0 }
+type Pulse {
+  stage: Stage = :waiting,
+  start: u32 = 0,
+  end: u32 = 0,
+  peak: u16 = 0,
+  trough: u16 = 0,  // The lowest level since the peak.
+  dip: Int = 0,
+  area: Int = 0,
+}
 
 pub type Scanner {
   pub readonly threshold: Threshold,
@@ -80,9 +94,11 @@ fn Pulse.is_covered(self) -> Bool { @stage is :covered | :covered_again }
 fn Pulse.feed(edit self, level: u16, now: u32, threshold: Threshold) {
   match @stage {
     :waiting => if level >= threshold {
-      self = Pulse { stage: :covered, start: now, peak: level, area: level }
+      self = Pulse { stage: :covered, start: now, peak: level, trough: level, area: level }
     }
     :covered => if level >= threshold / 2 {
+      @dip = max(@dip, Int(min(level, @peak)) - @trough)
+      @trough = if level > @peak { level } else { min(@trough, level) }
       @peak = max(@peak, level)
       if now < stuck_age { @area += level }
     } else {
@@ -115,7 +131,8 @@ fn measure(front: Pulse, rear: Pulse) -> Trace {
   width = by_leading_edge + (by_trailing_edge - by_leading_edge) * blend / 1000
 
   fill = 1000 * front.area / front_ticks / front.peak
-  features = Features { core: front.peak, surface: rear.peak, width, fill }
+  dip = 1000 * front.dip / front.peak
+  features = Features { core: front.peak, surface: rear.peak, width, fill, dip }
   :coin(Coin { features, gap_ticks, rear_ticks })
 }
 
@@ -132,10 +149,10 @@ pub fn features_of(drop: [Sample], threshold: Threshold) -> Features? {
   if scanner.is_busy() { none } else { found }
 }
 
-// A pulse that has begun has a peak, and no more area than its ticks can have added, for as long as
-// those are counted.
+// A pulse that has begun has a peak, no deeper a dip, and no more area than its ticks can have
+// added, for as long as those are counted.
 spec fn Pulse.is_within(self, age: Int) -> Bool {
   if @stage is not :covered | :passed or age == stuck_age { return true }
   until = if @stage is :covered { age } else { @end }
-  @peak > 0 and 0 <= @area <= (until - @start) * u16.max_value()
+  @peak > 0 and 0 <= @dip <= @peak and 0 <= @area <= (until - @start) * u16.max_value()
 }

@@ -15,7 +15,7 @@ fn traces(drop: [Sample]) -> List<Trace> {
 
 const one_coin: List<Sample> = samples([(0, 0), (800, 0), (400, 500), (600, 300), (0, 500), (0, 0)])
 
-const its_features = Features { core: 800, surface: 500, width: 3000, fill: 750 }
+const its_features = Features { core: 800, surface: 500, width: 3000, fill: 750, dip: 250 }
 
 test "a coin is measured as it leaves the rear coil" {
   expect traces(one_coin) == [:coin(Coin { features: its_features, gap_ticks: 1, rear_ticks: 3 })]
@@ -95,6 +95,18 @@ test "a recorded drop has to hold one whole coin" {
 type Level = u16 where it >= 64
 type Levels = List<Level> where it.size > 0
 
+// The furthest that any level is below both an earlier one and a later one.
+fn plain_dip(levels: [Int]) -> Int {
+  var deepest = 0
+  for at, level in levels {
+    before = levels[..at].max() else continue
+    after = levels[at + 1..].max() else continue
+    deepest = max(deepest, min(before, after) - level)
+  }
+
+  deepest
+}
+
 // The plain version has the whole trace to look at.
 test "features match a plain calculation" (lead: Levels, both: Levels, tail: Levels) {
   drop = lead.map(level => Sample { front: level, rear: 0 })
@@ -111,6 +123,7 @@ test "features match a plain calculation" (lead: Levels, both: Levels, tail: Lev
     surface: rear.max() else panic("it has a sample"),
     width: early + (late - early) * (1000 * both.size / (front.size + rear.size)) / 1000,
     fill: 1000 * front.sum() / (front.size * core),
+    dip: 1000 * plain_dip(front) / core,
   }
 }
 
