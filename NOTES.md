@@ -21,6 +21,7 @@
 12. A good coin that passes a charge's test isn't turned away for want of change. The test counts the coin as credited, and as being where it would be sent. The working tubes must then hold the exact change if the credit covers the price, or else exactly the whole credit.
 13. I keep every coin's credit when the price changes, and never have to put it in again.
 14. Pausing or slowing a washer over the coils never earns me credit, once the denominations have been taught with a dip. A good coin that pauses may come back, but never earns another value.
+15. Cancelling credit takes just the amount that's reported, the books still balance, and the box can still be restarted from its figures.
 
 ## Other rules
 - A sale ends the visit: all the credit that's left is paid as change, the largest coins first. A price of 0 is allowed.
@@ -30,6 +31,7 @@
 - A stray that passes while the sorter leads to a tube, up to and including the tick on which it's sent back, makes that tube suspect. The tube is reported once, right after the stray. Its count and the credit stay, and the box doesn't lock.
 - The sorter goes back when the credited coin's time is up, even if a stray is in it then.
 - Anything that passes the exit sensor outward locks the box, however fast it goes, as long as two readings show its direction. A pull that only one reading sees doesn't. A locked box takes no coins and starts no charges, sales or refunds until an attendant unlocks it. The credit stays, and a payout that has begun is finished.
+- An attendant may cancel any amount up to the whole credit, and more than once. Cancelling 0 is reported too.
 - With no charge open, a good coin is accepted even if the tubes couldn't refund it. If the visitor then asks for a refund, what the tubes can't pay becomes a debt. A box that's set up to take coins only toward a charge returns the coin instead.
 - A charge is refused if the box is locked, or else busy, or else has a charge open. An open charge also refuses a sale and restocking, right after busy. If the credit already covers the price, it's an ordinary sale, and no charge opens.
 - A coin that fails a charge's test comes back, and is reported with its value. That reason, and that no charge is open, come after all the others.

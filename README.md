@@ -55,7 +55,7 @@ demo/main.stet is a longer one that takes coins before it knows the price, with 
 | `refund()` | Calls off any charge, and pays back the credit. What the tubes can't pay becomes a debt. |
 | `can_pay(amount)` | Says whether the tubes could pay exactly that, as for an "exact money only" sign. |
 | `books`, `tubes`, `cashbox`, `is_locked`, `is_busy()` | Show the accounts, the stock and the box's state. |
-| `restock(tube, count)`, `empty_cashbox()`, `repay(amount)`, `unlock()` | Record what an attendant did. |
+| `restock(tube, count)`, `empty_cashbox()`, `repay(amount)`, `cancel_credit(amount)`, `unlock()` | Record what an attendant did. |
 | `figures()`, `CoinBox.restart(currency, figures, settings)` | Show what has to outlast a power cut, and start a box from it. |
 
 ## Charges
@@ -83,6 +83,14 @@ It fails with `:locked`, or else `:no_charge_open`, or else with `:no_exact_chan
 Neither counts where the old price was covered and its change has already gone.
 
 **A refused change reports nothing, and the charge may still be sold at its old price.** So show and print the new job only if the call succeeds. After `:no_exact_change`, you can try again after the next report, or offer the old job or a refund.
+
+## A coin that's pulled back
+A passage outward locks the box. The coin keeps its credit, even after `unlock`, so the attendant should:
+1. Call `empty_cashbox`, and compare its answer with what's really there. Count the tubes too, and `restock` any that's short.
+2. Call `cancel_credit(amount)` for the credit that has no coin behind it. That comes off the credit and the money accepted, and is reported as `:credit_cancelled(amount)`.
+3. Call `unlock`.
+
+`cancel_credit` fails with `:not_locked`, or else `:busy`, or else `:cashbox_not_empty`, or else `:more_than_credit`. It then changes and reports nothing.
 
 ## Tubes that are out of use
 A tube is *jammed* if it gives no coin in time. It's *suspect* if a stray passes the exit sensor while the sorter leads to it, since it may then hold a wrong coin. The box reports `:jammed(tube)` or `:suspect(tube)`, and `tubes` shows `is_jammed` or `is_suspect`. Such a tube isn't working: it neither pays nor takes coins, and doesn't count toward exact change. The attendant clears the jam or takes out the wrong coins, counts the rest and calls `restock`.

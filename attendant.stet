@@ -2,7 +2,14 @@
 
 part of coinbox
 
-pub type ServiceError = busy | over_capacity | more_than_owed | charge_open
+pub type ServiceError =
+  | busy
+  | over_capacity
+  | more_than_owed
+  | charge_open
+  | not_locked
+  | cashbox_not_empty
+  | more_than_credit
 
 ServiceError is Shown {
   fn text(self) -> Text {
@@ -11,6 +18,9 @@ ServiceError is Shown {
       :over_capacity => "the tube can't hold that many coins"
       :more_than_owed => "the amount is more than the debts"
       :charge_open => "a charge is open"
+      :not_locked => "the box isn't locked"
+      :cashbox_not_empty => "the cashbox has to be emptied and counted first"
+      :more_than_credit => "the amount is more than the credit"
     }
   }
 }
@@ -60,6 +70,36 @@ pub fn CoinBox.repay(edit self, amount: Amount) fails ServiceError uses Journal 
 
   if amount > @books.debts { fail :more_than_owed }
   @books.post(:repaid(amount))
+}
+
+// Takes back credit that has no coin behind it, as when one was pulled out. The cashbox has to be
+// emptied first, since its total may count that coin too.
+pub fn CoinBox.cancel_credit(edit self, amount: Amount) fails ServiceError uses Journal {
+  claim if not old @is_locked {
+    fails :not_locked
+  } else if old @phase is not :idle {
+    fails :busy
+  } else if old @cashbox != 0 {
+    fails :cashbox_not_empty
+  } else if amount > old @books.credit {
+    fails :more_than_credit
+  } else {
+    succeeds
+  }
+
+  // It takes just the amount that it reports, and changes nothing else.
+  spec taken = if succeeds { amount } else { 0 }
+  claim @books.credit == old @books.credit - taken
+  claim @books.accepted == old @books.accepted - taken and @books.debts == old @books.debts
+  claim identical(self, CoinBox { ..old self, books: @books })
+  claim Journal.record.calls.size == Int(succeeds)
+  claim if succeeds { Journal.record(:credit_cancelled(amount)) called }
+
+  if not @is_locked { fail :not_locked }
+  if @is_busy() { fail :busy }
+  if @cashbox > 0 { fail :cashbox_not_empty }
+  if amount > @books.credit { fail :more_than_credit }
+  @books.post(:credit_cancelled(amount))
 }
 
 // The credit stays as it is. The coin that was pulled out may still be counted in a tube, so count

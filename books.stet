@@ -24,7 +24,7 @@ internal fn Books.from_figures(figures: Figures) -> Books? {
 }
 
 internal fn Books.post(edit self, event: Event) {
-  proved require sold_by(event) + paid_by(event) + owed_by(event) <= @credit
+  proved require sold_by(event) + paid_by(event) + owed_by(event) <= @credit + accepted_by(event)
   proved require @debts + owed_by(event) >= 0
   claim Journal.record.calls.size == 1 and Journal.record(event) called
   claim @accepted == old @accepted + accepted_by(event)
@@ -36,6 +36,10 @@ internal fn Books.post(edit self, event: Event) {
     :credited(value) => {
       @accepted += value
       @credit += value
+    }
+    :credit_cancelled(amount) => {
+      @accepted -= amount
+      @credit -= amount
     }
     :sold(price) => transfer(edit @credit, edit @sales, price)
     :paid(value) => transfer(edit @credit, edit @change, value)
@@ -56,7 +60,11 @@ fn transfer(edit from: Amount, edit to: Amount, amount: Amount) {
 // What an event adds to each account. The credit takes up the difference.
 
 pub spec fn accepted_by(event: Event) -> Int {
-  if event is :credited(value) { value } else { 0 }
+  match event {
+    :credited(value) => value
+    :credit_cancelled(amount) => -amount
+    else => 0
+  }
 }
 
 pub spec fn sold_by(event: Event) -> Int {

@@ -99,7 +99,9 @@ pub type CoinBox {
     @cashbox == old @cashbox
   }
   // Each account has its own way in, and whatever changes the books reports it.
-  claim every method except [tick, watch_exit, take_coin] { @books.accepted == old @books.accepted }
+  claim every method except [tick, watch_exit, take_coin, cancel_credit] {
+    @books.accepted == old @books.accepted
+  }
   claim every method except [
     sell,
     open_charge,
@@ -111,9 +113,15 @@ pub type CoinBox {
     settle_charge,
   ] { @books.sales == old @books.sales }
   claim every method except [tick, watch_tubes, repay] { @books.change == old @books.change }
-  claim every pub method except [tick, sell, open_charge, change_price, refund, repay] {
-    @books == old @books
-  }
+  claim every pub method except [
+    tick,
+    sell,
+    open_charge,
+    change_price,
+    refund,
+    repay,
+    cancel_credit,
+  ] { @books == old @books }
   claim every method { is_reported(old @books, @books, Journal.record.calls) }
   // Only an attendant changes the figures without a report, so a program knows when to save them.
   claim every pub method except [restock, empty_cashbox, unlock] {

@@ -7,7 +7,7 @@ pub port Journal {
   record(event: Event)
 }
 
-// The first five move money in the books, and the others don't.
+// The first five and `credit_cancelled` move money in the books, and the others don't.
 pub type Event =
   | credited(Value)  // A coin was taken, and added to the credit.
   | sold(Amount)  // A price was taken from the credit.
@@ -23,6 +23,7 @@ pub type Event =
   | spilled(Value)  // A coin fell unasked, such as from a jam. It's the library's loss.
   | called_off(Amount)  // The charge of this price is over, and wasn't sold.
   | price_changed(Amount, Amount)  // The open charge had the first price, and now has the second.
+  | credit_cancelled(Amount)  // An attendant took this off the credit and the money accepted.
 
 pub type Rejection =
   | unreadable  // It wasn't one coin, rolling forward.
@@ -48,7 +49,7 @@ spec fn is_reported(before: Books, after: Books, reports: [CallOf<Journal.record
 spec fn CoinBox.has_grounds_for(self, event: Event, reading: Reading) -> Bool {
   match event {
     :credited(_) | :paid(_) | :owed(_) => true
-    :repaid(_) | :price_changed(_, _) => false
+    :repaid(_) | :price_changed(_, _) | :credit_cancelled(_) => false
     :sold(price) => @charge == price and @settles_on(reading.beams)
     :called_off(price) =>
       @charge == price and (@settles_on(reading.beams) or @exit.sees_pull(reading.beams))

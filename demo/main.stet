@@ -26,6 +26,7 @@ fn describe(event: Event) -> Text {
     :spilled(value) => "{value} fell from a tube unasked"
     :called_off(price) => "called off the charge of {price}"
     :price_changed(was, price) => "changed the price from {was} to {price}"
+    :credit_cancelled(amount) => "the desk cancelled {amount} of the credit"
   }
 }
 

@@ -1,5 +1,10 @@
-import coinbox { Beams, Reading }
-import ./rig { paid_with, tube }
+import coinbox { Beams, CoinBox, Figures, Reading }
+import coinbox/simulator
+import ./rig { Rig, paid_with, tube }
+
+fn pull_back(edit rig: Rig) {
+  for beams in [Beams.inner, :both, :outer, :neither] { rig.feed(Reading { beams }) }
+}
 
 test "a restocked tube is back in use" {
   var rig = paid_with([:folio], [tube(20, 1)])
@@ -39,9 +44,50 @@ test "the cashbox is emptied between coins" {
 
 test "an unlocked box takes coins and sells again" {
   var rig = paid_with([:quill], [])
-  for beams in [Beams.inner, :both, :outer, :neither] { rig.feed(Reading { beams }) }
+  pull_back(edit rig)
   rig.box.unlock()
   rig.drop(:comma)
   rig.sell(25)
   expect rig.events() == [:pulled_back, :credited(5), :sold(25)]
+}
+
+test "a coin that was pulled back isn't refunded, once its credit is cancelled" {
+  var rig = paid_with([:quill, :tome], [tube(5, 20, 50)])
+  for amount in [100, 121] { expect rig.cancel_credit(amount) fails :not_locked }
+  pull_back(edit rig)
+  for amount in [100, 121] { expect rig.cancel_credit(amount) fails :cashbox_not_empty }
+  expect rig.box.empty_cashbox() == 120
+
+  before = rig.box.figures()
+  expect rig.cancel_credit(121) fails :more_than_credit
+  expect rig.events() == [:pulled_back] and rig.box.figures() == before
+
+  rig.cancel_credit(100)
+  expect rig.events() == [:credit_cancelled(100)] and rig.box.is_locked
+  expect rig.box.figures() == Figures { ..before, accepted: 20, credit: 20 }
+  expect CoinBox.restart(rig.box.currency, rig.box.figures(), simulator.settings) succeeds
+
+  rig.box.unlock()
+  rig.refund()
+  rig.settle()
+  expect rig.machine.paid_out == [5, 5, 5, 5]
+}
+
+test "credit that's being paid out can't be cancelled" {
+  var rig = paid_with([:quill], [tube(5, 9, 50)])
+  rig.sell(10)
+  expect rig.cancel_credit(5) fails :not_locked
+  pull_back(edit rig)
+  expect rig.cancel_credit(5) fails :busy
+  rig.settle()
+  expect rig.events() == [:sold(10), :pulled_back, :paid(5), :paid(5)]
+}
+
+test "all of the credit can be cancelled, or none of it" {
+  amount = each(0, 20)
+  var rig = paid_with([:quill], [tube(20, 0)])
+  pull_back(edit rig)
+  rig.cancel_credit(amount)
+  expect rig.events() == [:pulled_back, :credit_cancelled(amount)]
+  expect rig.box.books.credit == 20 - amount and rig.box.tubes == [tube(20, 1)]
 }

@@ -96,7 +96,8 @@ fn Day.audit(edit self) {
         | :suspect(_)
         | :pulled_back
         | :called_off(_)
-        | :price_changed(_, _) => panic("nothing in a day causes {event}")
+        | :price_changed(_, _)
+        | :credit_cancelled(_) => panic("nothing in a day causes {event}")
     }
   }
 

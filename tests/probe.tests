@@ -120,3 +120,7 @@ pub fn Probe.refund(edit self) {
 pub fn Probe.repay(edit self, amount: Amount) {
   with Journal = edit @recorder { @box.repay(amount) }
 }
+
+pub fn Probe.cancel_credit(edit self, amount: Amount) {
+  with Journal = edit @recorder { @box.cancel_credit(amount) }
+}

@@ -62,6 +62,10 @@ pub fn Rig.repay(edit self, amount: Amount) {
   with Journal = edit @recorder { @box.repay(amount) }
 }
 
+pub fn Rig.cancel_credit(edit self, amount: Amount) {
+  with Journal = edit @recorder { @box.cancel_credit(amount) }
+}
+
 pub fn Rig.restock(edit self, at: Size, count: Size) {
   @box.restock(at, count)
   @machine.restock(at, count)

@@ -22,6 +22,7 @@ pub type Step =
   | change_price(Price)
   | refund
   | repay(Price)
+  | cancel_credit(Price)
   | restock(Position, Few)
   | empty_cashbox
   | unlock
@@ -51,6 +52,7 @@ pub fn take_step(edit probe: Probe, step: Step) -> Bool {
     :change_price(price) => probe.change_price(price) catch _ { return false }
     :refund => probe.refund() catch _ { return false }
     :repay(amount) => probe.repay(amount) catch _ { return false }
+    :cancel_credit(amount) => probe.cancel_credit(amount) catch _ { return false }
     :restock(at, count) => probe.box.restock(at, count) catch _ { return false }
     :empty_cashbox => _ = probe.box.empty_cashbox() catch _ { return false }
     :unlock => probe.box.unlock()
