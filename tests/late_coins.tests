@@ -1,0 +1,62 @@
+// A coin that has been put in, but not yet judged, when its charge ends.
+
+import coinbox { Event }
+import ./rig { Rig, tube }
+
+// A 20 has landed toward 75, and the price drops to 20 this long after a 100 goes in.
+fn sold_after(ticks: Int) -> Rig {
+  var rig = Rig.new([tube(5, 9, 50)])
+  rig.open_charge(75)
+  rig.drop(:quill)
+  rig.machine.insert(:tome)
+  rig.run(ticks)
+  rig.change_price(20)
+  expect rig.events() == [:credited(20), :price_changed(75, 20), :sold(20)]
+  rig
+}
+
+test "a coin that's over the coils when a new price makes the sale comes back" {
+  var rig = sold_after(500)
+  rig.run(10_000)
+  expect rig.events() == [:returned(100, :no_charge_open)] and rig.machine.cup == [:tome]
+
+  rig.drop(:quill)
+  expect rig.events() == [:credited(20)]
+}
+
+test "it's judged by a new charge, if one is open by then" {
+  var rig = sold_after(500)
+  rig.open_charge(75)
+  rig.settle()
+  expect rig.events() == [Event.credited(100), :sold(75)] + List.filled(5, Event.paid(5))
+
+  rig = sold_after(500)
+  rig.open_charge(30)
+  rig.settle()
+  expect rig.events() == [:returned(100, :no_exact_change)]
+}
+
+test "a coin that hadn't reached the coils is taken with no charge open" {
+  var rig = sold_after(100)
+  rig.settle()
+  expect rig.events() == [:credited(100)]
+}
+
+test "a coin that's over the coils when the one before it makes the sale comes back" {
+  var rig = Rig.new([tube(5, 9, 50)])
+  rig.open_charge(20)
+  rig.machine.insert(:quill)
+  rig.run(3100)
+  rig.drop(:tome)
+  expect rig.events() == [:credited(20), :sold(20), :returned(100, :no_charge_open)]
+}
+
+test "a coin that's over the coils when a refund calls the charge off comes back" {
+  var rig = Rig.new([tube(5, 9, 50)])
+  rig.open_charge(75)
+  rig.machine.insert(:tome)
+  rig.run(500)
+  rig.refund()
+  rig.settle()
+  expect rig.events() == [:called_off(75), :returned(100, :no_charge_open)]
+}
