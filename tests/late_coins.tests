@@ -1,7 +1,9 @@
 // A coin that has been put in, but not yet judged, when its charge ends.
 
-import coinbox { Event }
+import coinbox { Event, Sample }
+import ./probe { Probe }
 import ./rig { Rig, tube }
+import ./steps { Steps, stock, take_step }
 
 // A 20 has landed toward 75, and the price drops to 20 this long after a 100 goes in.
 fn sold_after(ticks: Int) -> Rig {
@@ -59,4 +61,30 @@ test "a coin that's over the coils when a refund calls the charge off comes back
   rig.refund()
   rig.settle()
   expect rig.events() == [:called_off(75), :returned(100, :no_charge_open)]
+}
+
+test "with no charge open, a coin is unwanted just if one ended while it was over the coils" (
+  before: Steps,
+  during: Steps,
+) {
+  var probe = Probe.new(stock), has_ended = false
+  for step in before { _ = take_step(edit probe, step) }
+  probe.held = Sample { front: 2000, rear: 0 }
+  probe.wait(1)
+
+  for step in during {
+    had_charge = probe.box.charge is not none
+    _ = take_step(edit probe, step)
+    if probe.box.charge is not none { continue }
+    if had_charge { has_ended = true }
+
+    // See what would become of the coin, once every other reason to return it had gone.
+    var judge = copy probe
+    judge.box.unlock()
+    judge.wait(100)
+    judge.held = none
+    judge.roll(20)
+    expect judge.outputs().last()
+      == if has_ended { :report(:returned(20, :no_charge_open)) } else { :gate(true) }
+  }
 }

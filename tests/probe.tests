@@ -44,7 +44,11 @@ fn currency() -> Currency {
   known
 }
 
-pub type Probe { pub box: CoinBox, recorder: Recorder = Recorder {} }
+pub type Probe {
+  pub box: CoinBox,
+  pub held: Sample? = none,  // While something is held over the coils, every reading shows it.
+  recorder: Recorder = Recorder {},
+}
 
 pub fn Probe.new(tubes: [Tube], timings: Settings = settings) -> Probe {
   Probe { box: CoinBox.new(currency(), tubes, timings) }
@@ -58,7 +62,8 @@ pub fn Probe.restart(figures: Figures, timings: Settings = settings) -> Probe {
 pub fn Probe.outputs(edit self) -> List<Output> { replace(edit @recorder.outputs, []) }
 
 pub fn Probe.feed(edit self, reading: Reading) {
-  with Mechanism, Journal = edit @recorder { @box.tick(reading) }
+  coils = @held else reading.coils
+  with Mechanism, Journal = edit @recorder { @box.tick(Reading { ..reading, coils }) }
 }
 
 pub fn Probe.wait(edit self, ticks: Int) {
