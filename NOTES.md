@@ -22,6 +22,7 @@
 13. I keep every coin's credit when the price changes, and never have to put it in again.
 14. Pausing or slowing a washer over the coils never earns me credit, once the denominations have been taught with a dip. A good coin that pauses may come back, but never earns another value.
 15. Cancelling credit takes just the amount that's reported, the books still balance, and the box can still be restarted from its figures.
+16. A coin that's over the coils when my charge ends is never credited with no charge open.
 
 ## Other rules
 - A sale ends the visit: all the credit that's left is paid as change, the largest coins first. A price of 0 is allowed.
@@ -35,6 +36,7 @@
 - With no charge open, a good coin is accepted even if the tubes couldn't refund it. If the visitor then asks for a refund, what the tubes can't pay becomes a debt. A box that's set up to take coins only toward a charge returns the coin instead.
 - A charge is refused if the box is locked, or else busy, or else has a charge open. An open charge also refuses a sale and restocking, right after busy. If the credit already covers the price, it's an ordinary sale, and no charge opens.
 - A coin that fails a charge's test comes back, and is reported with its value. That reason, and that no charge is open, come after all the others.
+- A coin is over the coils from the first reading that shows it, even if its charge ends on that very tick. It makes no difference whether the charge opened before the coin got there, or whether locking ended it. A sale or refund with no charge open sends no coin back.
 - An open charge can be given any new price, any number of times, even while a coin is on its way in. That's refused if the box is locked, or else has no charge open, or else for want of exact change, as below. A refused change reports nothing and leaves the charge as it was.
 - A new price is reported once, with the old one, even if they're the same. It then counts for what's due, for judging coins, and in the report of the charge's end. If the box is idle and the credit covers it, the sale comes right after that report.
 - A new price is refused if the credit covers it and the working tubes don't hold the exact change. A coin that's due at the exit sensor may never come, so that's asked both with it and without it. A price is also refused if a coin on its way in covers the old one but not the new, and the credit with that coin couldn't be refunded. Neither counts where the old price was covered and its change has already gone.

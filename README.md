@@ -67,14 +67,16 @@ A charge ends with one of two reports:
 
 A charge has no time limit, and it may be that no coin would pass, so give visitors a way to ask for a refund.
 
-With no charge open, the box takes any good coin, and a refund can leave a debt. To take coins only toward a charge, set `needs_charge: true` in its `Settings`. A good coin then comes back as `:no_charge_open`.
+A good coin that's over the coils when a charge is sold or called off comes back as `:returned(value, :no_charge_open)`. If a new charge is open by the time that it's judged, that charge's test applies instead.
+
+With no charge open, the box takes any other good coin, and a refund can leave a debt. To take coins only toward a charge, set `needs_charge: true` in its `Settings`. A good coin then comes back as `:no_charge_open`.
 
 ### Changing the price
 If a visitor adds or drops a page, call `change_price(price)`. The price may go up or down, any number of times, and may be 0. The box reports `:price_changed(old, new)`, even if they're the same, and the credit stays. If the box is idle and the credit covers the new price, `:sold(price)` comes right after.
 
 It also works while a coin is on its way in, up to the moment of the sale. That coin counts toward the new price, and any sale waits for it: until the sorter is sent back, or until right after `:unconfirmed`, if its time to pass runs out.
 
-**A coin counts as on its way in only once the gate has opened for it.** A sale doesn't wait for one that's still in the slot or over the coils. That coin may then be taken with no charge open, and refunding it can leave a debt. `needs_charge` prevents that.
+**A coin counts as on its way in only once the gate has opened for it.** A sale doesn't wait for one that's still in the slot or over the coils. One that's over the coils comes back, but one that hadn't reached them may be taken with no charge open, and refunding it can leave a debt. `needs_charge` prevents that.
 
 It fails with `:locked`, or else `:no_charge_open`, or else with `:no_exact_change` if the new price would leave the visitor worse off:
 - The credit covers it, and the working tubes don't hold the exact change. A coin that's due at the exit sensor may never come, so the box asks that both with it and without it.

@@ -75,7 +75,7 @@ fn CoinBox.reason_to_reject(edit self, value: Value, coin: trace.Coin) -> Reject
   if not @exit.is_clear() { return :exit_blocked }
   if ticks_to_gate(coin, @settings) < @settings.gate_ticks { return :too_fast }
   if @charge is some(price) and not @could_settle_with(value, price) { return :no_exact_change }
-  if @charge is none and @settings.needs_charge { return :no_charge_open }
+  if @charge is none and (@settings.needs_charge or @has_had_charge) { return :no_charge_open }
   none
 }
 
@@ -210,7 +210,11 @@ fn CoinBox.shut_gate(edit self) {
 spec fn CoinBox.should_admit(self, coin: trace.Coin) -> Bool {
   @currency.match_count(coin.features) == 1
     and @currency.recognize(coin.features) is :one(value)
-    and (if @charge is none { not @settings.needs_charge } else { @passes(value) })
+    and (if @charge is none {
+      not @settings.needs_charge and not @has_had_charge
+    } else {
+      @passes(value)
+    })
     and @phase is :idle
     and not @is_locked
     and @approach_ticks_left == 0

@@ -52,6 +52,10 @@ pub type CoinBox {
   // The price of the charge that's open, if one is.
   pub readonly charge: Amount? = none,
 
+  // A charge has been open since the last tick that began with the coils clear. So whatever is over
+  // them was meant for a charge, even if that has ended.
+  has_had_charge: Bool = false,
+
   scanner: trace.Scanner,
   exit: exit_sensor.ExitSensor,
   planner: change.Planner,
@@ -162,6 +166,15 @@ pub type CoinBox {
   claim every method except [sell, open_charge] {
     @reports_end_once(old self, Journal.record.calls)
   }
+  // However a charge ends, it's remembered for the coin that's over the coils. A coin that's
+  // admitted toward one keeps it open for as long as it's due.
+  claim if @charge is not none { @has_had_charge }
+  claim every method except [tick] {
+    @has_had_charge == (old @has_had_charge or @charge is not none)
+  }
+  claim every pub method {
+    if old @charge is not none and @phase is :admitting(_, _) { @charge is not none }
+  }
   // While a charge stays open, only a tick changes its credit, the tubes or what's moving.
   claim every pub method except [tick] {
     if old @charge is not none and @charge is not none {
@@ -227,6 +240,13 @@ pub fn CoinBox.tick(edit self, reading: Reading) uses Journal, Mechanism {
     } else {
       @phase == old @phase and @phase_ticks_left == old @phase_ticks_left - 1
     }
+  }
+
+  // A coin that has been over the coils during a charge is never admitted with no charge open.
+  claim @has_had_charge
+    == if (old @scanner).is_busy() { old @has_had_charge } else { old @charge is not none }
+  claim if @has_had_charge and old @phase is :idle and @phase is :admitting(_, _) {
+    @charge is not none
   }
 
   // Whatever is turned away keeps the gate shut for the whole of its way there.
@@ -363,6 +383,8 @@ pub fn CoinBox.tick(edit self, reading: Reading) uses Journal, Mechanism {
 
   claim never uses Mechanism.push except [CoinBox.push]
   claim never uses Mechanism.set_gate except [CoinBox.decide, CoinBox.shut_gate]
+
+  if not @scanner.is_busy() { @has_had_charge = @charge is not none }
 
   // The exit comes before the countdown, so that a stray counts on the tick that the sorter goes
   // back. The steps between the stages keep the proof from searching all four at once.

@@ -35,7 +35,7 @@ pub type Rejection =
   | exit_blocked     // A beam is broken, so its passage couldn't be confirmed.
   | too_fast         // The gate couldn't open in time.
   | no_exact_change  // With it, the tubes couldn't pay the charge's change, or refund the credit.
-  | no_charge_open   // The box takes coins only toward a charge.
+  | no_charge_open   // Its charge ended while it was over the coils, or `needs_charge` is on.
 
 // These reports add up to the whole difference between the two sets of books.
 spec fn is_reported(before: Books, after: Books, reports: [CallOf<Journal.record>]) -> Bool {

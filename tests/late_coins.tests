@@ -1,7 +1,7 @@
 // A coin that has been put in, but not yet judged, when its charge ends.
 
-import coinbox { Event, Sample }
-import ./probe { Probe }
+import coinbox { Event, Sample, Settings }
+import ./probe { Probe, settings }
 import ./rig { Rig, tube }
 import ./steps { Steps, stock, take_step }
 
@@ -61,6 +61,37 @@ test "a coin that's over the coils when a refund calls the charge off comes back
   rig.refund()
   rig.settle()
   expect rig.events() == [:called_off(75), :returned(100, :no_charge_open)]
+}
+
+test "a coin that reaches the coils on the very tick that its charge ends comes back" {
+  (is_pulled, is_in_time) = (each(false, true), each(false, true))
+  var probe = Probe.new([])
+  probe.open_charge(20)
+  probe.roll(20)
+  probe.pass_inward()
+  if is_pulled {
+    probe.show_beams([:inner, :both, :outer])
+  } else {
+    probe.wait(settings.sorter_ticks - 1)
+  }
+
+  expect probe.box.charge == 20
+  probe.show_coils([(if is_in_time { 500 } else { 0 }, 0)])
+  expect probe.box.charge is none
+
+  probe.box.unlock()
+  probe.roll(5)
+  expect probe.outputs().last()
+    == if is_in_time { :report(:returned(5, :no_charge_open)) } else { :gate(true) }
+}
+
+test "the other reasons for such a coin to come back come first" {
+  var probe = Probe.new([], Settings { ..settings, gate_ticks: 99 })
+  probe.open_charge(20)
+  probe.show_coils([(500, 0)])
+  probe.refund()
+  probe.roll(5)
+  expect probe.outputs() == [:report(:called_off(20)), :report(:returned(5, :too_fast))]
 }
 
 test "with no charge open, a coin is unwanted just if one ended while it was over the coils" (
