@@ -45,7 +45,7 @@ internal fn Books.post(edit self, event: Event) {
     :paid(value) => transfer(edit @credit, edit @change, value)
     :owed(amount) => transfer(edit @credit, edit @debts, amount)
     :repaid(amount) => transfer(edit @debts, edit @change, amount)
-    :returned(_, _) | :unconfirmed(_) | :stray_coin | :pulled_back => {}
+    :returned(_, _) | :unconfirmed(_) | :stray_coin | :pulled_back | :coils_blocked => {}
     :jammed(_) | :suspect(_) | :spilled(_) | :called_off(_) | :price_changed(_, _) => {}
   }
 

@@ -24,6 +24,7 @@ pub type Event =
   | called_off(Amount)  // The charge of this price is over, and wasn't sold.
   | price_changed(Amount, Amount)  // The open charge had the first price, and now has the second.
   | credit_cancelled(Amount)  // An attendant took this off the credit and the money accepted.
+  | coils_blocked  // Something has been over the coils for too long, so every coin comes back.
 
 pub type Rejection =
   | unreadable  // It wasn't one coin, rolling forward.
@@ -55,6 +56,7 @@ spec fn CoinBox.has_grounds_for(self, event: Event, reading: Reading) -> Bool {
       @charge == price and (@settles_on(reading.beams) or @exit.sees_pull(reading.beams))
     :returned(value, reason) => (value is none) == (reason is :unreadable | :unknown | :ambiguous)
     :unconfirmed(value) => @phase is :admitting(_, due) and due == value
+    :coils_blocked => false
     :stray_coin => @sees_stray(reading.beams)
     :pulled_back => @exit.sees_pull(reading.beams)
     :jammed(tube) => @is_overdue(tube) and reading.fallen_from != tube

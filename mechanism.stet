@@ -62,6 +62,10 @@ pub data Settings {
 
   // Whether a good coin comes back unless a charge is open.
   needs_charge: Bool = false,
+
+  // The coils count as blocked once something has been over them for this long. It has to be longer
+  // than the slowest coin takes to cross them.
+  blocked_ticks: Ticks = 20_000,
 }
 
 // Whether the gate has been told to be open, after these calls.

@@ -27,6 +27,7 @@ fn describe(event: Event) -> Text {
     :called_off(price) => "called off the charge of {price}"
     :price_changed(was, price) => "changed the price from {was} to {price}"
     :credit_cancelled(amount) => "the desk cancelled {amount} of the credit"
+    :coils_blocked => "the coils are blocked, so please see the desk"
   }
 }
 

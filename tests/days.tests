@@ -95,6 +95,7 @@ fn Day.audit(edit self) {
         | :stray_coin
         | :suspect(_)
         | :pulled_back
+        | :coils_blocked
         | :called_off(_)
         | :price_changed(_, _)
         | :credit_cancelled(_) => panic("nothing in a day causes {event}")
