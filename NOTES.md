@@ -28,6 +28,7 @@
 - A sale ends the visit: all the credit that's left is paid as change, the largest coins first. A price of 0 is allowed.
 - One coin moves at a time. While one is on its way in or out, other coins come back, and charges, sales, refunds, restocking and emptying the cashbox are refused as busy.
 - A good coin also comes back if it may be too fast for the gate, if it closely follows a stray or a coin that was turned away, or if the exit sensor is blocked. If something closely follows it, the gate shuts and it may come back too.
+- A good coin that stays until the coils count as blocked is unreadable too. Coins that go in during a blockage come back with no report of their own.
 - A coin that's admitted but isn't seen to pass in time earns nothing, and is reported with its value. It may have come back, or be stuck inside. If it passes later, it's a stray, which isn't counted and goes wherever the sorter leads. If another coin is due then, it's taken for that one.
 - A stray that passes while the sorter leads to a tube, up to and including the tick on which it's sent back, makes that tube suspect. The tube is reported once, right after the stray. Its count and the credit stay, and the box doesn't lock.
 - The sorter goes back when the credited coin's time is up, even if a stray is in it then.

@@ -54,7 +54,7 @@ demo/main.stet is a longer one that takes coins before it knows the price, with 
 | `sell(price)` | Takes the price from the credit and pays the rest as change, or fails with the reason. |
 | `refund()` | Calls off any charge, and pays back the credit. What the tubes can't pay becomes a debt. |
 | `can_pay(amount)` | Says whether the tubes could pay exactly that, as for an "exact money only" sign. |
-| `books`, `tubes`, `cashbox`, `is_locked`, `is_busy()` | Show the accounts, the stock and the box's state. |
+| `books`, `tubes`, `cashbox`, `is_locked`, `is_busy()`, `are_coils_blocked()` | Show the accounts, the stock and the box's state. |
 | `restock(tube, count)`, `empty_cashbox()`, `repay(amount)`, `cancel_credit(amount)`, `unlock()` | Record what an attendant did. |
 | `figures()`, `CoinBox.restart(currency, figures, settings)` | Show what has to outlast a power cut, and start a box from it. |
 
@@ -93,6 +93,9 @@ A passage outward locks the box. The coin keeps its credit, even after `unlock`,
 3. Call `unlock`.
 
 `cancel_credit` fails with `:not_locked`, or else `:busy`, or else `:cashbox_not_empty`, or else `:more_than_credit`. It then changes and reports nothing.
+
+## Blocked coils
+A lodged scrap of metal, or a resting level that has drifted, makes every coin come back. When something has been over the coils for 20,000 ticks in a row, the box reports `:coils_blocked`, once. To choose another time, set `blocked_ticks` in its `Settings`. Until they clear, `are_coils_blocked()` is true and `acceptable_coins()` is empty. Their clearing is reported as one `:returned(none, :unreadable)`. Blocked coils refuse no charge, sale or refund, and aren't among the saved figures.
 
 ## Tubes that are out of use
 A tube is *jammed* if it gives no coin in time. It's *suspect* if a stray passes the exit sensor while the sorter leads to it, since it may then hold a wrong coin. The box reports `:jammed(tube)` or `:suspect(tube)`, and `tubes` shows `is_jammed` or `is_suspect`. Such a tube isn't working: it neither pays nor takes coins, and doesn't count toward exact change. The attendant clears the jam or takes out the wrong coins, counts the rest and calls `restock`.

@@ -12,17 +12,21 @@ fn CoinBox.watch_coils(edit self, sample: Sample) {
 
   claim @has_seen(sample) and not (@scanner.is_busy() and @is_gate_open)
   claim @approach_ticks_left == @approach_ticks_after(old self)
+  claim @has_timed_coils(old self)
 
   // What's judged is the coin that was measured, and each one is.
   claim before CoinBox.decide(_, coin) { trace.Scanner.feed returned some(:coin(coin)) }
   claim after trace.Scanner.feed(_, _) returned some(:coin(_)) { CoinBox.decide called }
 
+  was_blocked = @are_coils_blocked()
   match @scanner.feed(sample) {
     some(:coin(coin)) => @decide(coin)
     some(:unreadable) => @turn_away(none, :unreadable)
-
-    // Whatever is over the coils mustn't follow another coin in, even if that one comes back too.
-    none => if @scanner.is_busy() { @shut_gate() }
+    none => if @scanner.is_busy() {
+      // Whatever is over the coils mustn't follow another coin in, even if that one comes back too.
+      @shut_gate()
+      if @are_coils_blocked() and not was_blocked { @books.post(:coils_blocked) }
+    }
   }
 }
 
@@ -254,6 +258,19 @@ spec fn CoinBox.reports_suspect_tube(self) -> Bool {
 spec fn CoinBox.has_seen(self, sample: Sample) -> Bool {
   level = max(sample.front, sample.rear)
   if @scanner.is_busy() { level >= @settings.threshold / 2 } else { level < @settings.threshold }
+}
+
+spec fn CoinBox.has_timed_coils(self, before: CoinBox) -> Bool {
+  if @scanner.is_busy() {
+    @scanner.age == min(before.scanner.age + 1, @settings.blocked_ticks)
+  } else {
+    not before.scanner.is_stuck() or Journal.record(:returned(none, :unreadable)) called
+  }
+}
+
+spec fn CoinBox.reports_blockage(self, before: CoinBox, reports: [CallOf<Journal.record>]) -> Bool {
+  reports.count(call => call.args.event is :coils_blocked)
+    == Int(@scanner.is_stuck() and not before.scanner.is_stuck())
 }
 
 // Each coin that was due, or has just left the coils, is now either due or in one of these reports.

@@ -129,13 +129,20 @@ pub fn CoinBox.amount_due(self) -> Amount {
 }
 
 // The denominations that wouldn't come back for want of change, in the currency's order. There are
-// none unless money is due. It edits only the planner's scratch space.
+// none unless money is due, or while the coils are blocked. It edits only the planner's scratch
+// space.
 pub fn CoinBox.acceptable_coins(edit self) -> List<Value> {
-  claim result == if @is_covered() { [] } else { (old self).passing(@currency.denominations) }
+  claim result
+    == if @is_covered() or @are_coils_blocked() {
+      []
+    } else {
+      (old self).passing(@currency.denominations)
+    }
+
   claim identical(self, CoinBox { ..old self, planner: @planner })
 
   var values = List<Value>()
-  if @charge is some(price) and price > @books.credit {
+  if @charge is some(price) and price > @books.credit and not @are_coils_blocked() {
     for at in 0..@currency.denominations.size {
       invariant identical(self, CoinBox { ..old self, planner: @planner })
       invariant values == (old self).passing(@currency.denominations[..at])

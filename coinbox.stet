@@ -71,6 +71,7 @@ pub type CoinBox {
   stray_ticks_left: u32 = 0,
 }
   claim @planner.is_for(@tubes) and @scanner.threshold == @settings.threshold
+  claim @scanner.stuck_age == @settings.blocked_ticks
   claim every method { @settings == old @settings and @currency == old @currency }
   claim @allows(@phase)
   claim @cashbox <= @books.accepted
@@ -140,6 +141,8 @@ pub type CoinBox {
   claim every method except [decide, turn_away, begin, settle_charge] {
     @answers_each_coin(old self, Journal.record.calls)
   }
+  // Coils that become blocked are reported then, once, and at no other time.
+  claim every method { @reports_blockage(old self, Journal.record.calls) }
   // Only a tick locks the box, and only `unlock` unlocks it. Meanwhile it admits and sells nothing.
   claim every method except [tick, watch_exit, unlock] { @is_locked == old @is_locked }
   claim every method {
@@ -205,13 +208,20 @@ pub fn CoinBox.new(take currency: Currency, take tubes: List<Tube>, settings: Se
     books: Books.new(),
     planner: change.Planner.new(tubes),
     tubes,
-    scanner: trace.Scanner.new(settings.threshold),
+    scanner: trace.Scanner.new(settings.threshold, settings.blocked_ticks),
     exit: exit_sensor.ExitSensor.new(),
   }
 }
 
 // Whether a coin is on its way in or out.
 pub fn CoinBox.is_busy(self) -> Bool { @phase is not :idle }
+
+// Whether something has been over the coils for `blocked_ticks` in a row, and still is.
+pub fn CoinBox.are_coils_blocked(self) -> Bool {
+  claim result == (@scanner.age >= @settings.blocked_ticks)
+
+  @scanner.is_stuck()
+}
 
 // Call this at a steady rate. All of the settings' times are counted in these calls.
 pub fn CoinBox.tick(edit self, reading: Reading) uses Journal, Mechanism {
@@ -241,6 +251,9 @@ pub fn CoinBox.tick(edit self, reading: Reading) uses Journal, Mechanism {
       @phase == old @phase and @phase_ticks_left == old @phase_ticks_left - 1
     }
   }
+
+  // Every tick that the coils stay covered is counted, and whatever blocked them is returned.
+  claim @has_timed_coils(old self)
 
   // A coin that has been over the coils during a charge is never admitted with no charge open.
   claim @has_had_charge
@@ -393,11 +406,13 @@ pub fn CoinBox.tick(edit self, reading: Reading) uses Journal, Mechanism {
   prove is_reported(old @books, @books, Journal.record.calls)
   prove @answers_each_coin(old self, Journal.record.calls)
   prove @is_sale_due() == settles
+  prove @reports_blockage(old self, Journal.record.calls)
   if reading.fallen_from is some(tube) { @watch_tubes(tube) }
   prove @is_sale_due() == settles
   prove is_reported(old @books, @books, Journal.record.calls)
   prove @answers_each_coin(old self, Journal.record.calls)
   prove @reports_end_once(old self, Journal.record.calls)
+  prove @reports_blockage(old self, Journal.record.calls)
   @count_down()
 }
 

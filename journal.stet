@@ -56,7 +56,7 @@ spec fn CoinBox.has_grounds_for(self, event: Event, reading: Reading) -> Bool {
       @charge == price and (@settles_on(reading.beams) or @exit.sees_pull(reading.beams))
     :returned(value, reason) => (value is none) == (reason is :unreadable | :unknown | :ambiguous)
     :unconfirmed(value) => @phase is :admitting(_, due) and due == value
-    :coils_blocked => false
+    :coils_blocked => @scanner.age + 1 == @settings.blocked_ticks
     :stray_coin => @sees_stray(reading.beams)
     :pulled_back => @exit.sees_pull(reading.beams)
     :jammed(tube) => @is_overdue(tube) and reading.fallen_from != tube

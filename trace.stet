@@ -4,6 +4,8 @@
 // runs at a low frequency and senses the coin's core. The rear one runs at a high frequency and
 // senses its surface.
 
+import ./coinbox { Ticks }
+
 // How far each coil's level is from its resting level, at one tick.
 pub data Sample { front: u16, rear: u16 }
 
@@ -34,9 +36,6 @@ pub data Coin {
 // A trace is unreadable unless something rolled over the front coil and then the rear one, once.
 pub type Trace = coin(Coin) | unreadable
 
-// Whatever has lain on the coils for this long isn't rolling, and is no longer measured.
-const stuck_age: u32 = u32.max_value()
-
 type Stage = waiting | covered | passed | covered_again | passed_again
 
 // What one coil has seen of the current trace. Times count from the trace's first tick.
@@ -52,17 +51,28 @@ type Pulse {
 
 pub type Scanner {
   pub readonly threshold: Threshold,
-  age: u32 = 0,
+
+  // Whatever has lain on the coils for this long isn't rolling, and is unreadable.
+  pub readonly stuck_age: Ticks,
+
+  // For how many ticks in a row something has been over the coils, up to `stuck_age`.
+  pub readonly age: u32 = 0,
+
   front: Pulse = Pulse {},
   rear: Pulse = Pulse {},
 }
+  claim @age <= @stuck_age
   claim if @age == 0 { @front.stage is :waiting and @rear.stage is :waiting }
-  claim @front.is_within(@age) and @rear.is_within(@age)
+  claim @age == @stuck_age or (@front.is_within(@age) and @rear.is_within(@age))
 
-pub fn Scanner.new(threshold: Threshold) -> Scanner { Scanner { threshold } }
+pub fn Scanner.new(threshold: Threshold, stuck_age: Ticks = u32.max_value()) -> Scanner {
+  Scanner { threshold, stuck_age }
+}
 
 // Whether something is over the coils.
 pub fn Scanner.is_busy(self) -> Bool { @age > 0 }
+
+pub fn Scanner.is_stuck(self) -> Bool { @age == @stuck_age }
 
 // Takes one tick's sample, and returns a trace on the tick that both coils are uncovered again.
 pub fn Scanner.feed(edit self, sample: Sample) -> Trace? {
@@ -70,28 +80,30 @@ pub fn Scanner.feed(edit self, sample: Sample) -> Trace? {
   claim if max(sample.front, sample.rear) >= @threshold { @is_busy() }
   claim if max(sample.front, sample.rear) < @threshold / 2 { not @is_busy() }
   claim (result is not none) == ((old self).is_busy() and not @is_busy())
-  claim @threshold == old @threshold
+  claim @age == if @is_busy() { min(old @age + 1, @stuck_age) } else { 0 }
+  claim if (old self).is_stuck() and not @is_busy() { result == :unreadable }
+  claim @threshold == old @threshold and @stuck_age == old @stuck_age
   claim never allocates
   claim never panics
 
   if @age == 0 and max(sample.front, sample.rear) < @threshold { return none }
 
-  is_stuck = @age == stuck_age
-  @front.feed(sample.front, @age, @threshold)
-  @rear.feed(sample.rear, @age, @threshold)
+  was_stuck = @is_stuck()
+  @front.feed(sample.front, @age, @threshold, was_stuck)
+  @rear.feed(sample.rear, @age, @threshold, was_stuck)
   if @front.is_covered() or @rear.is_covered() {
-    if not is_stuck { @age += 1 }
+    if not was_stuck { @age += 1 }
     return none
   }
 
-  trace: Trace = if is_stuck { :unreadable } else { measure(@front, @rear) }
-  self = Scanner.new(@threshold)
+  trace: Trace = if was_stuck { :unreadable } else { measure(@front, @rear) }
+  self = Scanner.new(@threshold, @stuck_age)
   trace
 }
 
 fn Pulse.is_covered(self) -> Bool { @stage is :covered | :covered_again }
 
-fn Pulse.feed(edit self, level: u16, now: u32, threshold: Threshold) {
+fn Pulse.feed(edit self, level: u16, now: u32, threshold: Threshold, is_stuck: Bool) {
   match @stage {
     :waiting => if level >= threshold {
       self = Pulse { stage: :covered, start: now, peak: level, trough: level, area: level }
@@ -100,7 +112,7 @@ fn Pulse.feed(edit self, level: u16, now: u32, threshold: Threshold) {
       @dip = max(@dip, Int(min(level, @peak)) - @trough)
       @trough = if level > @peak { level } else { min(@trough, level) }
       @peak = max(@peak, level)
-      if now < stuck_age { @area += level }
+      if not is_stuck { @area += level }
     } else {
       @stage = :passed
       @end = now
@@ -149,10 +161,9 @@ pub fn features_of(drop: [Sample], threshold: Threshold) -> Features? {
   if scanner.is_busy() { none } else { found }
 }
 
-// A pulse that has begun has a peak, no deeper a dip, and no more area than its ticks can have
-// added, for as long as those are counted.
+// A pulse that has begun has a peak, no deeper a dip, and no more area than its ticks can add.
 spec fn Pulse.is_within(self, age: Int) -> Bool {
-  if @stage is not :covered | :passed or age == stuck_age { return true }
+  if @stage is not :covered | :passed { return true }
   until = if @stage is :covered { age } else { @end }
   @peak > 0 and 0 <= @dip <= @peak and 0 <= @area <= (until - @start) * u16.max_value()
 }

@@ -1,6 +1,6 @@
 // Coils that don't return to rest.
 
-import coinbox { Sample, Settings }
+import coinbox { Event, Reading, Sample, Settings }
 import ./probe { Output, Probe, settings }
 import ./rig { Rig, tube }
 
@@ -17,7 +17,66 @@ test "a front coil that has drifted is reported, and no coin is shown as passing
   }
 
   expect rig.machine.cup.size == 5
-  expect rig.events().size == 1 and rig.box.acceptable_coins() == []
+  expect rig.events() == [:coils_blocked] and rig.box.acceptable_coins() == []
+}
+
+fn cover_front_coil(edit rig: Rig, ticks: Int) {
+  for _ in 0..ticks {
+    rig.feed(Reading { ..rig.machine.step(), coils: Sample { front: 100, rear: 0 } })
+  }
+}
+
+test "each blockage is reported once, on its 20,000th tick, and doesn't stop a refund" {
+  var rig = Rig.new([tube(5, 9, 50)])
+  rig.open_charge(30)
+  rig.drop(:quill)
+  expect rig.events() == [:credited(20)]
+
+  for is_first in [true, false] {
+    cover_front_coil(edit rig, 19_999)
+    expect rig.events() == [] and rig.box.acceptable_coins() == [5, 20, 50]
+    cover_front_coil(edit rig, 1)
+    expect rig.events() == [:coils_blocked]
+    cover_front_coil(edit rig, 30_000)
+    expect rig.events() == [] and rig.box.are_coils_blocked()
+    expect rig.box.amount_due() == 10 and rig.box.acceptable_coins() == []
+
+    if is_first {
+      rig.feed(Reading {})
+      expect rig.events() == [:returned(none, :unreadable)]
+      expect rig.box.acceptable_coins() == [5, 20, 50]
+    }
+  }
+
+  rig.refund()
+  cover_front_coil(edit rig, 10_000)
+  expect rig.events() == [Event.called_off(30)] + List.filled(4, Event.paid(5))
+}
+
+test "blocked coils refuse no charge or sale, and don't outlast a restart" {
+  var probe = Probe.new([], Settings { ..settings, blocked_ticks: 9 })
+  probe.pay(20)
+  figures = probe.box.figures()
+  probe.held = Sample { front: 0, rear: 100 }
+  probe.wait(9)
+  expect probe.box.are_coils_blocked() and probe.box.figures() == figures
+  expect not Probe.restart(figures).box.are_coils_blocked()
+
+  probe.sell(20)
+  probe.open_charge(5)
+  probe.change_price(0)
+  expect probe.outputs().last() == :report(:sold(0))
+}
+
+test "even a good coin is unreadable if it has blocked the coils" {
+  blocked_ticks = each(u32(4), u32(5))
+  var probe = Probe.new([], Settings { ..settings, blocked_ticks })
+  probe.roll(20)
+  if blocked_ticks == 4 {
+    expect probe.outputs() == [:report(:coils_blocked), :report(:returned(none, :unreadable))]
+  } else {
+    expect probe.outputs() == [:gate(true)]
+  }
 }
 
 // One level is just low enough to uncover a coil, one changes nothing, and one is a 5's.
@@ -46,6 +105,7 @@ test "whatever stays too long is reported then, and returned as unreadable when 
     probe.show_coils([(front.reading, rear.reading)])
     outputs = probe.outputs()
     expect outputs.count(output => output == :report(:coils_blocked)) == Int(ticks == limit)
+    expect probe.box.are_coils_blocked() == (ticks >= limit)
     expect probe.box.acceptable_coins().is_empty() == (ticks >= limit)
     if was_blocked {
       expect outputs.filter(output => output is :report(:returned(_, _)))
