@@ -6,7 +6,8 @@ import ./probe { Probe }
 import ./rig { tube }
 import ./steps { Steps, stock, take_step }
 
-data Saved is Json { figures: Figures }
+data Saved { figures: Figures }
+Saved is Json { is_saved = true }
 
 // Saves a box's figures as a program would, and starts a second box from what it reads back.
 fn restarted(first: Probe) -> Probe {
@@ -58,6 +59,19 @@ test "figures that were saved before there were charges still load" {
     + `{"value":5,"capacity":50,"count":2,"is_jammed":false,"is_suspect":true},`
     + `{"value":5,"capacity":50,"count":9,"is_jammed":false,"is_suspect":false}]}}`
   expect json.decode<Saved>(text).figures == yesterday
+}
+
+test "a saved tube stays suspect, and is refused if it has lost any field" {
+  text = `{"figures":{"accepted":0,"sales":0,"change":0,"credit":0,"debts":0,"cashbox":0,`
+    + `"is_locked":false,"tubes":[`
+    + `{"value":5,"capacity":50,"count":9,"is_jammed":false,"is_suspect":true}]}}`
+  figures = Probe.new([Tube { ..tube(5, 9, 50), is_suspect: true }]).box.figures()
+  expect json.encode(Saved { figures }) == text
+  expect Probe.restart(json.decode<Saved>(text).figures).box.figures() == figures
+
+  lost =
+    each(`"value":5,`, `"capacity":50,`, `"count":9,`, `"is_jammed":false,`, `,"is_suspect":true`)
+  expect json.decode<Saved>(text.replace(lost, "")) fails json.Error { .. }
 }
 
 test "figures are refused if they don't balance, or else if the cashbox is too much" {
