@@ -123,3 +123,15 @@ test "whenever the power is cut, the next box shows the same figures and keeps s
     expect second.box.tubes == first.box.tubes and second.box.is_locked == first.box.is_locked
   }
 }
+
+test "any figures read back whole, and not at all without one of their fields" (figures: Figures) {
+  text = json.encode(Saved { figures })
+  expect json.decode<Saved>(text).figures == figures
+
+  // The reader skips a field whose name is misspelled, so this loses each one, at any depth.
+  for at in 0..text.size {
+    if not text[at..].starts_with(`":`) { continue }
+    damaged = "{text[..at]}_lost{text[at..]}"
+    expect json.decode<Saved>(damaged) fails json.Error { .. }
+  }
+}
