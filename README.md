@@ -126,6 +126,10 @@ fn restart(currency: Currency, settings: Settings) -> CoinBox {
 }
 ```
 
+Saved figures that have lost any field, including one of a tube's, are refused as they're read. Here `json.decode` fails, and names the field.
+
+If your program ran `stet accept` with an older copy of this package, which let a saved tube lack a field, `stet check` stops with `old-bytes`. Run the `stet accept` command that it prints with `Saved:lost`. That gives up only Stet's record of the old type, and whole figures still load.
+
 `restart` fails with `:unbalanced` if the accounts don't balance, or else with `:cashbox_over_accepted` if the cashbox is more than was accepted. The box starts idle, and reports and moves nothing, so shut the gate and set the sorter to the cashbox yourself, as for a fresh box. A payout that was cut off isn't resumed: what's left of it is credit. Nor is a charge, though its credit stays, so open it again.
 
 A coin that was moving at the cut may be miscounted. One on its way in may earn nothing, or not land where it was counted. One on its way out may fall, and still be counted in its tube and in the credit.

@@ -2,8 +2,7 @@
 
 part of coinbox
 
-// All that has to outlast a power cut. No field has a default, so that a saved copy which has lost
-// one isn't read as owing nothing, or as unlocked.
+// All that has to outlast a power cut. A saved copy that has lost any field can't be read.
 pub data Figures {
   accepted: Amount,
   sales: Amount,
@@ -13,6 +12,56 @@ pub data Figures {
   cashbox: Amount,
   is_locked: Bool,
   tubes: List<Tube>,
+}
+
+// How the figures are saved. No field has a default, as a Tube's do, so that a damaged copy isn't
+// read as owing nothing, as unlocked, or with a tube back in use.
+pub data SavedFigures {
+  accepted: Amount,
+  sales: Amount,
+  change: Amount,
+  credit: Amount,
+  debts: Amount,
+  cashbox: Amount,
+  is_locked: Bool,
+  tubes: List<SavedTube>,
+}
+
+pub data SavedTube { value: Value, capacity: u8, count: u8, is_jammed: Bool, is_suspect: Bool }
+  where count <= capacity
+
+pub Figures is StandIn {
+  fn stand_in(self) -> SavedFigures {
+    SavedFigures {
+      accepted: @accepted,
+      sales: @sales,
+      change: @change,
+      credit: @credit,
+      debts: @debts,
+      cashbox: @cashbox,
+      is_locked: @is_locked,
+      tubes: @tubes.map(tube => {
+        Tube { value, capacity, count, is_jammed, is_suspect } = tube
+        SavedTube { value, capacity, count, is_jammed, is_suspect }
+      }),
+    }
+  }
+
+  fn from_stand_in(take saved: SavedFigures) -> Figures? {
+    Figures {
+      accepted: saved.accepted,
+      sales: saved.sales,
+      change: saved.change,
+      credit: saved.credit,
+      debts: saved.debts,
+      cashbox: saved.cashbox,
+      is_locked: saved.is_locked,
+      tubes: saved.tubes.map(tube => {
+        SavedTube { value, capacity, count, is_jammed, is_suspect } = tube
+        Tube { value, capacity, count, is_jammed, is_suspect }
+      }),
+    }
+  }
 }
 
 pub type RestartError = unbalanced | cashbox_over_accepted
