@@ -1,10 +1,7 @@
 # Notes
 
 ## Open questions
-**Is refusing right for a new price that the tubes couldn't settle?** The ticket on changing a price refuses only for the lock or for want of a charge. But some prices would break rule 3, 10 or 13, so the box refuses those for want of exact change, and the old price stands. With only nine 5s in the tubes:
-- Two 20s are in, and 45 is changed to 33. A sale would short the visitor, and calling it off would make them pay again.
-- A 50 is on its way toward 30, which is changed to 75. A refund would then leave 5 owed.
-- A 20 is in, a 2 is due at the exit sensor, and the price is changed to 17. That couldn't be sold if the 2 never came. It can be asked for again once the 2 is credited.
+**Can the real mechanism stop a fake from being held between the coils and the gate?** The ticket says that pausing a washer never earns credit, and over the coils it doesn't. But no sensor watches that stretch, so the box trusts `approach_ticks`. A fake that's held there for longer can go in when the gate opens for a good coin, and earn that coin's credit. README.md gives this as a limit.
 
 ## Rules that must always hold
 1. I get credit only for a coin that matches exactly one denomination and then passes the exit sensor going inward. I get its value, once.

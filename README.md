@@ -86,6 +86,8 @@ Neither counts where the old price was covered and its change has already gone.
 
 **A refused change reports nothing, and the charge may still be sold at its old price.** So show and print the new job only if the call succeeds. After `:no_exact_change`, you can try again after the next report, or offer the old job or a refund.
 
+A new price that's allowed can still leave no coin passing. So look at `acceptable_coins()` again, and offer a refund or another price if money is due and it's empty.
+
 ## A coin that's pulled back
 A passage outward locks the box. The coin keeps its credit, even after `unlock`, so the attendant should:
 1. Call `empty_cashbox`, and compare its answer with what's really there. Count the tubes too, and `restock` any that's short.
@@ -132,12 +134,16 @@ If your program ran `stet accept` with an older copy of this package, which let 
 
 `restart` fails with `:unbalanced` if the accounts don't balance, or else with `:cashbox_over_accepted` if the cashbox is more than was accepted. The box starts idle, and reports and moves nothing, so shut the gate and set the sorter to the cashbox yourself, as for a fresh box. A payout that was cut off isn't resumed: what's left of it is credit. Nor is a charge, though its credit stays, so open it again.
 
-A coin that was moving at the cut may be miscounted. One on its way in may earn nothing, or not land where it was counted. One on its way out may fall, and still be counted in its tube and in the credit.
+A coin that was moving at the cut may be miscounted. One on its way in may earn nothing, or not land where it was counted. One on its way out may fall, and still be counted in its tube and in the credit. A jam that hadn't been reported yet is forgotten. **So after a power cut, an attendant should check the tubes for jams and count them,** and call `restock`.
 
 ## With your own mechanism
 **The mechanism has to have a string cutter or a one-way flap.** Without one, a coin on a string can earn credit, be refunded from the tubes and then be pulled out. The box locks only after that, and not at all for a pull that only one reading sees.
 
 **The sorter has to bear moving on a stray.** It's sent back when the credited coin's time is up, even if another coin is in it then.
+
+**The exit sensor's beams must miss a coin's hole.** Otherwise the coin may be read as a coin and a stray, and its tube turns suspect.
+
+**Nothing may linger between the coils and the gate,** where the box can't see it. A fake that's kept there for longer than `approach_ticks` can go in ahead of a good coin, and earn that coin's credit.
 
 1. Provide the `Mechanism` port and measure its `Settings`. Both are in mechanism.stet.
 2. Record the coils while eight or more coins of one denomination roll past the shut gate, from as gently to as briskly as visitors will put them in, and call `currency.learn(value, drops, settings.threshold)` on a `Currency.new()`. Do that for each denomination. If more than half of the drops match one that's already known, it fails with `:looks_like` and that coin's value. A smaller overlap is learned, and a known coin that's flicked in very fast can pass for one, so try each coin afterward. To skip teaching next time, keep `currency.denominations` and `add` them.
