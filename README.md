@@ -170,21 +170,23 @@ The proofs are about what the box is told by its sensors and settings, and what 
 Within those limits, these rules are proved:
 
 - **Books.** Money accepted always equals sales, change, remaining credit and recorded debts. The events that a call reports add up to what it changed in the books. Only credited coins count as accepted, so the books leave out any stray or unconfirmed coin that the box has kept.
+- **Cancelling credit.** It's refused for just the reasons under [A coin that's pulled back](#a-coin-thats-pulled-back), in that order, and then changes and reports nothing. Otherwise it's reported once, takes just that amount off the credit and the money accepted, and changes nothing else.
 - **Credit.** A coin is admitted, by opening the gate, only if its features match exactly one denomination. It earns its value, once, exactly when something passes the exit sensor inward while it's due there. No two denominations have the same value.
 - **The gate.** It's open only while an admitted coin is due, for `passage_ticks` at most, and never while something is over the coils. It opens for a recognized coin exactly when all of these hold:
   - The box is idle and unlocked, and the exit sensor is clear.
   - Anything that was turned away has had time to reach the gate, and any stray has had time to land.
-  - The coin passes the test under [Charges](#charges) or, if no charge is open, `needs_charge` is off.
+  - The coin passes the test under [Charges](#charges) or, if no charge is open, `needs_charge` is off and no charge has ended while the coin was over the coils.
   - The gate can open in time, at the fastest steady speed that the coin's readings allow.
 - **Reports.** Whatever leaves the coils is reported once, as credited, returned or unconfirmed. Coins that are over the coils together get one report. An admitted coin that gets no credit is reported as unconfirmed, with its value. A stray, a tube that becomes suspect, a passage outward, a jam and a coin that falls unasked are reported when they happen, and on no other tick.
+- **Blocked coils.** They show as blocked exactly while something has been over them for `blocked_ticks` in a row. That's reported once, on the tick that it begins, and their clearing is reported as one unreadable return.
 - **Routing.** A credited coin is counted in just one place, which is where the sorter is told to send it: the first working tube of its value that has room, or else the cashbox. After `sorter_ticks`, the sorter goes back to the cashbox. Nothing else changes those counts, except a coin that falls, `restock` and `empty_cashbox`.
 - **Suspect tubes.** A tube becomes suspect exactly when a stray passes while the sorter is told to lead to it, and only `restock` clears that.
 - **Sales.** `sell` goes ahead exactly when the box is idle and unlocked, no charge is open, the credit covers the price, and some choice of coins in the working tubes makes the exact change. A refused sale moves no money.
 - **Opening a charge.** It's refused exactly when the box is locked, is busy or has one open, or when the credit covers the price and the exact change isn't there. After that, only `change_price` changes its price.
-- **Paying toward a charge.** `amount_due` is what the credit lacks. While money is due, `acceptable_coins` lists just the denominations that pass the charge's test. A coin that passes that test is never returned for want of change.
-- **Ending a charge.** Its end is reported once, as sold or as called off, with the last price that it was given. A tick ends a charge that the credit covers when the sorter goes back, or when an admitted coin's time runs out. It's then sold if the box hasn't locked and the tubes hold the exact change, and no other tick sells it. Only a refund, locking or want of that change calls a charge off.
+- **Paying toward a charge.** `amount_due` is what the credit lacks. While money is due, `acceptable_coins` lists just the denominations that pass the charge's test, or none if the coils are blocked. A coin that passes that test is never returned for want of change.
+- **Ending a charge.** Its end is reported once, as sold or as called off, with the last price that it was given. A tick ends a charge that the credit covers when the sorter goes back, or when an admitted coin's time runs out. It's then sold if the box hasn't locked and the tubes hold the exact change, and no other tick sells it. Only a refund, locking or want of that change calls a charge off. A coin that's over the coils when a charge is sold or called off is admitted only under a new charge, which stays open for as long as that coin is due.
 - **Changing the price.** It's refused for just the reasons under [Changing the price](#changing-the-price), and then reports nothing and leaves the price, the books and the tubes as they were. Otherwise it's reported once, with both prices, and it makes the sale exactly when the box is idle and the credit covers the new price. The credit changes only by that sale. The call never calls a charge off. If the credit covers the new price, the tubes hold its change, unless the old price was covered too and its change had already gone.
-- **No debt from a charge.** Once a coin has been credited toward a charge, neither its sale nor the refund that calls it off leaves a debt, however its price is changed. That holds unless a tube jams, a coin spills or a stray heads for a tube after the gate has opened for that coin. It doesn't cover credit that's left after locking or a restart, or a coin that's admitted just after the charge has ended.
+- **No debt from a charge.** Once a coin has been credited toward a charge, neither its sale nor the refund that calls it off leaves a debt, however its price is changed. That holds unless a tube jams, a coin spills or a stray heads for a tube after the gate has opened for that coin. It doesn't cover credit that's left after locking or a restart, or a coin that reaches the coils after the charge has ended.
 - **Paying.** A tube is pushed only if it has a coin, isn't jammed or suspect, and its coin is worth no more than the credit. Each coin gets exactly one push, after the one before it has fallen or been given up on. That coin counts as paid only when it's seen to fall, and the tube counts as jammed just when it doesn't fall in time. When a payout ends, all the credit has been paid or recorded as owed.
 - **Debts.** A sale leaves no debt unless a tube jams or spills a coin. A refund, or the rest of a payout after a jam, pays the most that any choice of coins in the working tubes could, unless there's a later jam or spill. Only the remainder is owed.
 - **Locking.** The box locks exactly when the beams show a passage that ends further out than it began, and only `unlock` unlocks it. Meanwhile it opens the gate for nothing, gives no credit, and refuses charges, sales and refunds. A payout that has begun pays as much as it would have.
@@ -194,10 +196,11 @@ Within those limits, these rules are proved:
 
 ## What's only tested
 - Measuring a coin's features and speed, and telling whether its trace is readable. These are compared with plain versions, and the width and the gate's timing with coins whose true size and position are known.
+- That no pause or change of speed over the coils gets one of the simulator's fakes taken, or a good coin taken for another, and that coins which roll freely are taken. Those tests send one piece at a time.
 - The windows that learning makes, its other refusals and their order, and that good drops are learned.
 - That the largest coins are paid first, which is compared with every way to pay.
 - Which reason is given for a returned coin or a refused restock, and that a suspect tube's report comes just once, right after its stray's.
 - That a charge is reported as called off right after the passage outward, or before its refund pays anything, and as sold right after its new price or an unconfirmed coin.
 - That moving coins end up where the commands should send them: the gate is open when a coin arrives, fakes come back even when they're close to a good coin, each coin lands where the box counts it, and a stray isn't sent to the tube of a coin that's admitted after it. Generated days in the simulator compare the books with where the coins really are. No real hardware has been tried.
-- That the figures read back from JSON as they were written.
+- That the figures read back from JSON as they were written, that they're refused if they lack a field, and that older figures and denominations still load.
 - That setting up a box, learning and the attendant's calls don't panic. Their indexes and sums are checked at run time, and restocking a tube that doesn't exist panics.
