@@ -29,9 +29,9 @@
 - A coin that's admitted but isn't seen to pass in time earns nothing, and is reported with its value. It may have come back, or be stuck inside. If it passes later, it's a stray, which isn't counted and goes wherever the sorter leads. If another coin is due then, it's taken for that one.
 - A stray that passes while the sorter leads to a tube, up to and including the tick on which it's sent back, makes that tube suspect. The tube is reported once, right after the stray. Its count and the credit stay, and the box doesn't lock.
 - The sorter goes back when the credited coin's time is up, even if a stray is in it then.
-- Anything that passes the exit sensor outward locks the box, however fast it goes, as long as two readings show its direction. A pull that only one reading sees doesn't. A locked box takes no coins and starts no charges, sales or refunds until an attendant unlocks it. The credit stays, and a payout that has begun is finished.
+- Anything that passes the exit sensor outward locks the box, however fast it goes, as long as two readings show its direction. A pull that only one reading sees doesn't. A locked box takes no coins and starts no charges, sales or refunds until an attendant unlocks it. The credit stays unless they cancel it, and a payout that has begun is finished.
 - An attendant may cancel any amount up to the whole credit, and more than once. Cancelling 0 is reported too.
-- With no charge open, a good coin is accepted even if the tubes couldn't refund it. If the visitor then asks for a refund, what the tubes can't pay becomes a debt. A box that's set up to take coins only toward a charge returns the coin instead.
+- With no charge open, a good coin is accepted even if the tubes couldn't refund it. If the visitor then asks for a refund, what the tubes can't pay becomes a debt. A box that's set up to take coins only toward a charge returns the coin instead, and so does any box if a charge ended while the coin was over the coils.
 - A charge is refused if the box is locked, or else busy, or else has a charge open. An open charge also refuses a sale and restocking, right after busy. If the credit already covers the price, it's an ordinary sale, and no charge opens.
 - A coin that fails a charge's test comes back, and is reported with its value. That reason, and that no charge is open, come after all the others.
 - A coin is over the coils from the first reading that shows it, even if its charge ends on that very tick. It makes no difference whether the charge opened before the coin got there, or whether locking ended it. A sale or refund with no charge open sends no coin back.

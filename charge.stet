@@ -129,8 +129,7 @@ pub fn CoinBox.amount_due(self) -> Amount {
 }
 
 // The denominations that wouldn't come back for want of change, in the currency's order. There are
-// none unless money is due, or while the coils are blocked. It edits only the planner's scratch
-// space.
+// none if nothing is due or the coils are blocked. It edits only the planner's scratch space.
 pub fn CoinBox.acceptable_coins(edit self) -> List<Value> {
   claim result
     == if @is_covered() or @are_coils_blocked() {
