@@ -1,6 +1,7 @@
 import coinbox { Beams, Denomination, Event, Reading }
 import coinbox/simulator { Piece }
-import ./rig { Rig, learned, tube }
+import ./rig { Rig, learned }
+import ./tubes { tube }
 
 fn show_beams(edit rig: Rig, readings: [Beams]) {
   for beams in readings { rig.feed(Reading { beams }) }

@@ -1,6 +1,7 @@
 import coinbox { Beams, CoinBox, Figures, Reading }
 import coinbox/simulator
-import ./rig { Rig, paid_with, tube }
+import ./rig { Rig, paid_with }
+import ./tubes { nine_fives, tube }
 
 fn pull_back(edit rig: Rig) {
   for beams in [Beams.inner, :both, :outer, :neither] { rig.feed(Reading { beams }) }
@@ -74,7 +75,7 @@ test "a coin that was pulled back isn't refunded, once its credit is cancelled" 
 }
 
 test "credit that's being paid out can't be cancelled" {
-  var rig = paid_with([:quill], [tube(5, 9, 50)])
+  var rig = paid_with([:quill], [nine_fives])
   rig.sell(10)
   expect rig.cancel_credit(5) fails :not_locked
   pull_back(edit rig)

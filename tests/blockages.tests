@@ -2,10 +2,11 @@
 
 import coinbox { Event, Reading, Sample, Settings }
 import ./probe { Output, Probe, settings }
-import ./rig { Rig, tube }
+import ./rig { Rig }
+import ./tubes { fives_paid, nine_fives }
 
 test "a front coil that has drifted is reported, and no coin is shown as passing" {
-  var rig = Rig.new([tube(5, 9, 50)])
+  var rig = Rig.new([nine_fives])
   rig.open_charge(30)
   for _ in 0..5 {
     rig.machine.insert(:quill)
@@ -27,7 +28,7 @@ fn cover_front_coil(edit rig: Rig, ticks: Int) {
 }
 
 test "each blockage is reported once, on its 20,000th tick, and doesn't stop a refund" {
-  var rig = Rig.new([tube(5, 9, 50)])
+  var rig = Rig.new([nine_fives])
   rig.open_charge(30)
   rig.drop(:quill)
   expect rig.events() == [:credited(20)]
@@ -50,7 +51,7 @@ test "each blockage is reported once, on its 20,000th tick, and doesn't stop a r
 
   rig.refund()
   cover_front_coil(edit rig, 10_000)
-  expect rig.events() == [Event.called_off(30)] + List.filled(4, Event.paid(5))
+  expect rig.events() == [Event.called_off(30)] + fives_paid(4)
 }
 
 test "blocked coils refuse no charge or sale, and don't outlast a restart" {

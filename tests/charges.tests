@@ -2,10 +2,10 @@
 
 import coinbox { Reading }
 import ./probe { Probe, settings }
-import ./rig { tube }
+import ./tubes { nine_fives, tube }
 
 test "a charge is sold on the tick that the sorter goes back behind the coin that covers it" {
-  var probe = Probe.new([tube(5, 9, 50), tube(20, 0, 50)])
+  var probe = Probe.new([nine_fives, tube(20, 0, 50)])
   probe.open_charge(30)
   expect probe.outputs() == [] and probe.box.charge == 30
   probe.pay(20)
@@ -26,7 +26,7 @@ test "a charge is sold on the tick that the sorter goes back behind the coin tha
 }
 
 test "an open charge refuses another, a sale and restocking, until a refund calls it off" {
-  var probe = Probe.new([tube(5, 9, 50)])
+  var probe = Probe.new([nine_fives])
   probe.open_charge(100)
   probe.pay(20)
   probe.roll(20)
@@ -71,7 +71,7 @@ test "a charge whose change is spilled before the sale is called off and refunde
 }
 
 test "locking calls a charge off, even on the tick of its sale, and the credit stays" {
-  var probe = Probe.new([tube(5, 9, 50)])
+  var probe = Probe.new([nine_fives])
   probe.open_charge(15)
   probe.roll(20)
   probe.pass_inward()

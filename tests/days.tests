@@ -4,7 +4,8 @@
 import coinbox { Event }
 import random
 import coinbox/simulator { Piece }
-import ./rig { Rig, payable, tube }
+import ./rig { Rig }
+import ./tubes { payable, tube }
 
 type Position = Size where it < 4
 type Coins = Size where it <= 4

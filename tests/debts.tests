@@ -2,7 +2,7 @@
 
 import coinbox { Reading }
 import ./probe { Probe }
-import ./rig { payable, tube }
+import ./tubes { payable, tube }
 
 type Count = u8 where it <= 6
 

@@ -1,6 +1,7 @@
-import coinbox { Event, Reading }
+import coinbox { Reading }
 import coinbox/simulator
-import ./rig { paid_with, tube }
+import ./rig { paid_with }
+import ./tubes { fives_paid, tube }
 
 test "the other tubes make up for one that jams" {
   var rig = paid_with([:tome], [tube(20, 5), tube(5, 5), tube(2, 5)])
@@ -9,7 +10,7 @@ test "the other tubes make up for one that jams" {
   rig.machine.make_sticky(0)
   rig.settle()
 
-  expect rig.events() == [:sold(55), :paid(20), :jammed(0)] + List.filled(5, Event.paid(5))
+  expect rig.events() == [:sold(55), :paid(20), :jammed(0)] + fives_paid(5)
   expect rig.box.books.change == 45 and rig.box.books.debts == 0
   expect rig.box.tubes[0].count == 4 and rig.box.tubes[0].is_jammed
 }
@@ -43,7 +44,7 @@ test "a coin that falls after its tube was given up on isn't taken for another" 
   rig.machine.shake(0)
   rig.settle()
 
-  expect rig.events() == [:sold(30), :jammed(0), :spilled(20)] + List.filled(4, Event.paid(5))
+  expect rig.events() == [:sold(30), :jammed(0), :spilled(20)] + fives_paid(4)
   expect rig.box.tubes[0].count == 4 and rig.box.books.change == 20
 }
 

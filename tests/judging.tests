@@ -3,10 +3,11 @@
 import coinbox { CoinBox, Figures, Settings, Tube }
 import coinbox/simulator
 import ./probe { Probe, settings }
-import ./rig { Rig, tube }
+import ./rig { Rig }
+import ./tubes { nine_fives, tube }
 
 test "a coin whose change the tubes couldn't pay comes back" {
-  var rig = Rig.new([tube(5, 9, 50), tube(20, 0, 50)])
+  var rig = Rig.new([nine_fives, tube(20, 0, 50)])
   rig.open_charge(30)
   expect rig.box.amount_due() == 30 and rig.box.acceptable_coins() == [5, 20, 50]
 
@@ -21,7 +22,7 @@ test "a coin whose change the tubes couldn't pay comes back" {
 }
 
 test "the gate never opens for such a coin, and it crowds the next one" {
-  var probe = Probe.new([tube(5, 9, 50), tube(20, 0, 50)])
+  var probe = Probe.new([nine_fives, tube(20, 0, 50)])
   probe.open_charge(30)
   probe.roll(100)
   probe.roll(20)
@@ -47,7 +48,7 @@ test "a coin that covers the price needn't be refundable" {
 }
 
 test "a coin comes back if the whole credit couldn't then be refunded" {
-  var rig = Rig.new([tube(5, 9, 50)])
+  var rig = Rig.new([nine_fives])
   rig.open_charge(100)
   for _ in 0..3 { rig.drop(:quill) }
   expect rig.events() == [:credited(20), :credited(20), :returned(20, :no_exact_change)]
@@ -92,7 +93,7 @@ test "with no tubes, only the exact coin is acceptable, and none is once nothing
 
 test "a tube that's out of use neither gives change nor takes the coin" {
   is_jammed = each(true, false)
-  var probe = Probe.new([Tube { ..tube(5, 9, 50), is_jammed, is_suspect: not is_jammed }])
+  var probe = Probe.new([Tube { ..nine_fives, is_jammed, is_suspect: not is_jammed }])
   probe.open_charge(15)
   expect probe.box.acceptable_coins() == []
 }
@@ -106,7 +107,7 @@ test "credit from before the charge has to be refundable too" {
 
 test "a box can take coins only toward a charge, which doesn't outlast a restart" {
   strict = Settings { ..simulator.settings, needs_charge: true }
-  var rig = Rig.new([tube(5, 9, 50)])
+  var rig = Rig.new([nine_fives])
   rig.box = CoinBox.new(rig.box.currency, rig.box.tubes, strict)
   rig.drop(:quill)
   rig.drop(:washer)
@@ -134,7 +135,7 @@ test "want of change or of a charge is the last reason for a coin to come back" 
 
 test "coins are judged against the largest price and credit" {
   most = Int.max_value()
-  fresh = Probe.new([tube(5, 9, 50)]).box.figures()
+  fresh = Probe.new([nine_fives]).box.figures()
   var probe = Probe.restart(Figures { ..fresh, accepted: most - 10, credit: most - 10 })
   probe.open_charge(most)
   expect probe.box.acceptable_coins() == [20, 50]

@@ -2,12 +2,13 @@
 
 import coinbox { Event, Sample, Settings }
 import ./probe { Probe, settings }
-import ./rig { Rig, tube }
+import ./rig { Rig }
 import ./steps { Steps, stock, take_step }
+import ./tubes { fives_paid, nine_fives }
 
 // A 20 has landed toward 75, and the price drops to 20 this long after a 100 goes in.
 fn sold_after(ticks: Int) -> Rig {
-  var rig = Rig.new([tube(5, 9, 50)])
+  var rig = Rig.new([nine_fives])
   rig.open_charge(75)
   rig.drop(:quill)
   rig.machine.insert(:tome)
@@ -30,7 +31,7 @@ test "it's judged by a new charge, if one is open by then" {
   var rig = sold_after(500)
   rig.open_charge(75)
   rig.settle()
-  expect rig.events() == [Event.credited(100), :sold(75)] + List.filled(5, Event.paid(5))
+  expect rig.events() == [Event.credited(100), :sold(75)] + fives_paid(5)
 
   rig = sold_after(500)
   rig.open_charge(30)
@@ -45,7 +46,7 @@ test "a coin that hadn't reached the coils is taken with no charge open" {
 }
 
 test "a coin that's over the coils when the one before it makes the sale comes back" {
-  var rig = Rig.new([tube(5, 9, 50)])
+  var rig = Rig.new([nine_fives])
   rig.open_charge(20)
   rig.machine.insert(:quill)
   rig.run(3100)
@@ -54,7 +55,7 @@ test "a coin that's over the coils when the one before it makes the sale comes b
 }
 
 test "a coin that's over the coils when a refund calls the charge off comes back" {
-  var rig = Rig.new([tube(5, 9, 50)])
+  var rig = Rig.new([nine_fives])
   rig.open_charge(75)
   rig.machine.insert(:tome)
   rig.run(500)

@@ -1,6 +1,6 @@
 import coinbox { Reading }
 import ./probe { Probe, settings }
-import ./rig { tube }
+import ./tubes { tube }
 
 test "a payout that has begun is finished, though the box is locked" {
   var probe = Probe.new([tube(5, 9)])

@@ -1,5 +1,6 @@
 import coinbox { Beams, Reading }
-import ./rig { paid_with, tube }
+import ./rig { paid_with }
+import ./tubes { tube }
 
 test "a sale pays its change a coin at a time" {
   var rig = paid_with([:tome], [tube(2, 5), tube(5, 5), tube(20, 5)])

@@ -3,18 +3,17 @@
 import coinbox { Amount, Event, Reading, Value }
 import coinbox/simulator { Piece }
 import ./probe { Probe, settings }
-import ./rig { Rig, tube }
+import ./rig { Rig }
+import ./tubes { fives_paid, nine_fives, tube }
 
 // A rig with nine 5s, which has taken these coins toward a charge, and has nothing left to report.
 fn charged(price: Amount, pieces: [Piece]) -> Rig {
-  var rig = Rig.new([tube(5, 9, 50)])
+  var rig = Rig.new([nine_fives])
   rig.open_charge(price)
   for piece in pieces { rig.drop(piece) }
   _ = rig.events()
   rig
 }
-
-fn fives_paid(count: Size) -> List<Event> { List.filled(count, Event.paid(5)) }
 
 test "the new price is what's due, and what coins are judged by" {
   var rig = charged(30, [:quill])
@@ -50,7 +49,7 @@ test "each change is reported, even to the same price, and the last price is cal
 }
 
 test "a change is refused if the box is locked, or else has no charge open" {
-  var probe = Probe.new([tube(5, 9, 50)])
+  var probe = Probe.new([nine_fives])
   expect probe.change_price(30) fails :no_charge_open
   expect probe.outputs() == []
 
@@ -106,7 +105,7 @@ test "a coin that covered the old price makes no sale at a higher one" {
 
 // A 20 has landed toward a charge of 45, and the gate has opened for a second. The price is now 15.
 fn lowered_with_a_coin_due() -> Probe {
-  var probe = Probe.new([tube(5, 9, 50)])
+  var probe = Probe.new([nine_fives])
   probe.open_charge(45)
   probe.pay(20)
   probe.roll(20)
@@ -165,7 +164,7 @@ test "the price can change until the last tick before the sale" {
 
 // A box with nine 5s, whose last coin is due at the exit sensor, or else has just been credited.
 fn with_coin_on_its_way(price: Amount, landed: [Value], coin: Value, is_credited: Bool) -> Probe {
-  var probe = Probe.new([tube(5, 9, 50)])
+  var probe = Probe.new([nine_fives])
   probe.open_charge(price)
   for value in landed { probe.pay(value) }
   probe.roll(coin)

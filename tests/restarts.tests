@@ -3,8 +3,8 @@
 import coinbox { Figures, Reading, Tube }
 import json { Json }
 import ./probe { Probe }
-import ./rig { tube }
 import ./steps { Steps, stock, take_step }
+import ./tubes { nine_fives, tube }
 
 data Saved { figures: Figures }
 Saved is Json { is_saved = true }
@@ -35,7 +35,7 @@ const yesterday: Figures = Figures {
   debts: 40,
   cashbox: 100,
   is_locked: true,
-  tubes: [Tube { ..tube(5, 2, 50), is_suspect: true }, tube(5, 9, 50)],
+  tubes: [Tube { ..tube(5, 2, 50), is_suspect: true }, nine_fives],
 }
 
 test "a box carries on from the figures that it's given" {
@@ -65,7 +65,7 @@ test "a saved tube stays suspect, and is refused if it has lost any field" {
   text = `{"figures":{"accepted":0,"sales":0,"change":0,"credit":0,"debts":0,"cashbox":0,`
     + `"is_locked":false,"tubes":[`
     + `{"value":5,"capacity":50,"count":9,"is_jammed":false,"is_suspect":true}]}}`
-  figures = Probe.new([Tube { ..tube(5, 9, 50), is_suspect: true }]).box.figures()
+  figures = Probe.new([Tube { ..nine_fives, is_suspect: true }]).box.figures()
   expect json.encode(Saved { figures }) == text
   expect Probe.restart(json.decode<Saved>(text).figures).box.figures() == figures
 
@@ -96,7 +96,7 @@ test "the largest credit can be refunded" {
 }
 
 test "a payout that was cut off isn't resumed, and the rest of it is credit" {
-  var first = Probe.new([tube(5, 9, 50)])
+  var first = Probe.new([nine_fives])
   first.pay(20)
   first.sell(5)
   first.feed(Reading { fallen_from: 0 })

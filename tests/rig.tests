@@ -1,6 +1,6 @@
 // A box in a simulated mechanism, with a record of what it has reported.
 
-import coinbox { Amount, CoinBox, Currency, Event, Journal, Mechanism, Reading, Tube, Value }
+import coinbox { Amount, CoinBox, Currency, Event, Journal, Mechanism, Reading, Tube }
 import coinbox/simulator { Machine, Piece, Speed }
 
 pub const learned: Currency = simulator.learn_currency()
@@ -16,8 +16,6 @@ pub type Rig { pub box: CoinBox, pub machine: Machine, recorder: Recorder = Reco
 pub fn Rig.new(tubes: [Tube], seed: Int = 0, currency: Currency = learned) -> Rig {
   Rig { box: CoinBox.new(currency, tubes, simulator.settings), machine: Machine.new(tubes, seed) }
 }
-
-pub fn tube(value: Value, count: u8, capacity: u8 = 10) -> Tube { Tube { value, capacity, count } }
 
 // Returns what has been reported since the last call.
 pub fn Rig.events(edit self) -> List<Event> { replace(edit @recorder.events, []) }
@@ -77,15 +75,4 @@ pub fn paid_with(pieces: [Piece], tubes: [Tube]) -> Rig {
   for piece in pieces { rig.drop(piece) }
   _ = rig.events()
   rig
-}
-
-// Every amount that the tubes can pay, by trying each number of coins from each.
-pub fn payable(tubes: [Tube]) -> List<Int> {
-  var sums: List<Int> = [0]
-  for each in tubes {
-    if each.is_jammed or each.is_suspect { continue }
-    sums = sums.flat_map(sum => List.filled_by(Int(each.count) + 1, n => sum + n * each.value))
-  }
-
-  sums
 }

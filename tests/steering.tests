@@ -2,7 +2,7 @@
 
 import coinbox { Settings }
 import ./probe { Probe, settings }
-import ./rig { tube }
+import ./tubes { tube }
 
 test "the gate shuts behind a coin, and the sorter goes back when that has landed" {
   var probe = Probe.new([tube(5, 0), tube(20, 0)])

@@ -2,7 +2,7 @@
 
 import coinbox { Reading, Tube }
 import ./probe { Probe, settings }
-import ./rig { tube }
+import ./tubes { tube }
 
 pub const stock: List<Tube> = [tube(20, 1, 4), tube(5, 3, 4), tube(2, 2, 4), tube(5, 0, 4)]
 

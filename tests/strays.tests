@@ -3,11 +3,12 @@
 import coinbox { Route, Settings, Tube }
 import coinbox/simulator { Machine }
 import ./probe { Output, Probe, settings }
-import ./rig { Rig, tube }
+import ./rig { Rig }
 import ./steps { Steps, stock, take_step }
+import ./tubes { nine_fives, tube }
 
 test "a 2 that comes loose ahead of a 20 isn't paid out as a 20" {
-  var rig = Rig.new([tube(20, 3, 50), tube(5, 9, 50)])
+  var rig = Rig.new([tube(20, 3, 50), nine_fives])
   rig.machine = Machine.new(rig.box.tubes, is_lenient: true)
   rig.machine.insert(:quill, 0.5)
   rig.run(600)
@@ -34,7 +35,7 @@ fn pay_before_stray(edit probe: Probe, gap: Int) -> List<Output> {
 }
 
 test "a suspect tube neither pays nor takes coins until it's restocked" {
-  var probe = Probe.new([tube(20, 3, 50), tube(5, 9, 50)])
+  var probe = Probe.new([tube(20, 3, 50), nine_fives])
   expect pay_before_stray(edit probe, gap: 4)
     == [:report(:stray_coin), :report(:suspect(0)), :sorter(:cashbox)]
   expect probe.box.tubes[0] == Tube { ..tube(20, 4, 50), is_suspect: true }
@@ -77,7 +78,7 @@ test "a stray counts on the tick that the sorter is sent back, and not on the ne
 }
 
 test "a stray behind a coin that goes to the cashbox makes no tube suspect" {
-  tubes = [tube(20, 50, 50), tube(5, 9, 50)]
+  tubes = [tube(20, 50, 50), nine_fives]
   var probe = Probe.new(tubes)
   expect pay_before_stray(edit probe, gap: 4) == [:report(:stray_coin), :sorter(:cashbox)]
   expect probe.box.tubes == tubes

@@ -4,8 +4,9 @@ import coinbox { CoinBox, Tube, Value }
 import random
 import coinbox/simulator { Piece }
 import ./probe { Output, Probe }
-import ./rig { Rig, payable, tube }
+import ./rig { Rig }
 import ./steps { Step, Steps, stock, take_step }
+import ./tubes { payable, tube }
 
 fn with_coin(value: Value, take tubes: List<Tube>) -> List<Tube> {
   for edit each in tubes {
