@@ -1,11 +1,8 @@
 import coinbox { Beams, Denomination, Event, Reading }
 import coinbox/simulator { Piece }
+import ./harness { Harness }
 import ./rig { Rig, learned }
 import ./tubes { tube }
-
-fn show_beams(edit rig: Rig, readings: [Beams]) {
-  for beams in readings { rig.feed(Reading { beams }) }
-}
 
 // Shows the coils a quill, and nothing more.
 fn show_quill(edit rig: Rig, beams: Beams = :neither) {
@@ -89,9 +86,9 @@ test "a coin that comes too soon says why it was turned away" {
 test "a coin that never passes the exit earns nothing, even if it turns up later" {
   var rig = Rig.new([tube(20, 0)])
   show_quill(edit rig)
-  show_beams(edit rig, [:outer, :both, :inner, :both, :outer, :neither])
+  rig.show_beams([:outer, :both, :inner, :both, :outer, :neither])
   rig.settle()
-  show_beams(edit rig, [:outer, :both, :inner, :neither])
+  rig.pass_inward()
   expect rig.events() == [:unconfirmed(20), :stray_coin]
   expect rig.box.books.accepted == 0 and rig.box.tubes[0].count == 0
 
@@ -121,7 +118,8 @@ test "a stray goes to the cashbox, however soon a good coin follows it" {
 test "a coin that passes the wrong way earns nothing" {
   var rig = Rig.new([])
   show_quill(edit rig)
-  show_beams(edit rig, [:inner, :both, :outer, :neither, :outer, :both, :inner, :neither])
+  rig.pull_back()
+  rig.pass_inward()
   expect rig.events() == [:unconfirmed(20), :pulled_back, :stray_coin]
   expect rig.box.books.accepted == 0
 }
@@ -130,7 +128,8 @@ test "a coin on a string earns credit once, and locks the box" {
   var rig = Rig.new([])
   show_quill(edit rig)
   for _ in 0..2 {
-    show_beams(edit rig, [:outer, :both, :inner, :neither, :inner, :both, :outer, :neither])
+    rig.pass_inward()
+    rig.pull_back()
   }
 
   rig.drop(:dot)

@@ -1,11 +1,8 @@
-import coinbox { Beams, CoinBox, Figures, Reading }
+import coinbox { CoinBox, Figures }
 import coinbox/simulator
+import ./harness { Harness }
 import ./rig { Rig, paid_with }
 import ./tubes { nine_fives, tube }
-
-fn pull_back(edit rig: Rig) {
-  for beams in [Beams.inner, :both, :outer, :neither] { rig.feed(Reading { beams }) }
-}
 
 test "a restocked tube is back in use" {
   var rig = paid_with([:folio], [tube(20, 1)])
@@ -45,7 +42,7 @@ test "the cashbox is emptied between coins" {
 
 test "an unlocked box takes coins and sells again" {
   var rig = paid_with([:quill], [])
-  pull_back(edit rig)
+  rig.pull_back()
   rig.box.unlock()
   rig.drop(:comma)
   rig.sell(25)
@@ -55,7 +52,7 @@ test "an unlocked box takes coins and sells again" {
 test "a coin that was pulled back isn't refunded, once its credit is cancelled" {
   var rig = paid_with([:quill, :tome], [tube(5, 20, 50)])
   for amount in [100, 121] { expect rig.cancel_credit(amount) fails :not_locked }
-  pull_back(edit rig)
+  rig.pull_back()
   for amount in [100, 121] { expect rig.cancel_credit(amount) fails :cashbox_not_empty }
   expect rig.box.empty_cashbox() == 120
 
@@ -78,7 +75,7 @@ test "credit that's being paid out can't be cancelled" {
   var rig = paid_with([:quill], [nine_fives])
   rig.sell(10)
   expect rig.cancel_credit(5) fails :not_locked
-  pull_back(edit rig)
+  rig.pull_back()
   expect rig.cancel_credit(5) fails :busy
   rig.settle()
   expect rig.events() == [:sold(10), :pulled_back, :paid(5), :paid(5)]
@@ -87,7 +84,7 @@ test "credit that's being paid out can't be cancelled" {
 test "all of the credit can be cancelled, or none of it" {
   amount = each(0, 20)
   var rig = paid_with([:quill], [tube(20, 0)])
-  pull_back(edit rig)
+  rig.pull_back()
   rig.cancel_credit(amount)
   expect rig.events() == [:pulled_back, :credit_cancelled(amount)]
   expect rig.box.books.credit == 20 - amount and rig.box.tubes == [tube(20, 1)]

@@ -1,7 +1,8 @@
 // Coils that don't return to rest.
 
 import coinbox { Event, Reading, Sample, Settings }
-import ./probe { Output, Probe, settings }
+import ./harness { Harness, Output }
+import ./probe { Probe, settings }
 import ./rig { Rig }
 import ./tubes { fives_paid, nine_fives }
 

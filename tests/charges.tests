@@ -1,6 +1,7 @@
 // Opening a charge, and each way that it can end.
 
 import coinbox { Reading }
+import ./harness { Harness }
 import ./probe { Probe, settings }
 import ./tubes { nine_fives, tube }
 

@@ -4,6 +4,7 @@
 import coinbox { Event }
 import random
 import coinbox/simulator { Piece }
+import ./harness { Harness }
 import ./rig { Rig }
 import ./tubes { payable, tube }
 

@@ -1,6 +1,7 @@
 // Whole payouts, with jams and interruptions. The debt is compared with a plain search.
 
 import coinbox { Reading }
+import ./harness { Harness }
 import ./probe { Probe }
 import ./tubes { payable, tube }
 

@@ -1,5 +1,6 @@
 import coinbox { Reading }
 import coinbox/simulator
+import ./harness { Harness }
 import ./rig { paid_with }
 import ./tubes { fives_paid, tube }
 

@@ -2,6 +2,7 @@
 
 import coinbox { CoinBox, Figures, Settings, Tube }
 import coinbox/simulator
+import ./harness { Harness }
 import ./probe { Probe, settings }
 import ./rig { Rig }
 import ./tubes { nine_fives, tube }

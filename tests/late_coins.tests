@@ -1,6 +1,7 @@
 // A coin that has been put in, but not yet judged, when its charge ends.
 
 import coinbox { Event, Sample, Settings }
+import ./harness { Harness }
 import ./probe { Probe, settings }
 import ./rig { Rig }
 import ./steps { Steps, stock, take_step }

@@ -1,4 +1,5 @@
 import coinbox { Reading }
+import ./harness { Harness }
 import ./probe { Probe, settings }
 import ./tubes { tube }
 

@@ -1,6 +1,7 @@
 // Coins and fakes that stand still over the coils.
 
 import coinbox/simulator { Piece }
+import ./harness { Harness }
 import ./rig { Rig }
 import ./tubes { nine_fives }
 

@@ -1,4 +1,4 @@
-import coinbox { Beams, Reading }
+import ./harness { Harness }
 import ./rig { paid_with }
 import ./tubes { tube }
 
@@ -75,7 +75,7 @@ test "while change is paid, a second sale is refused and a new coin comes back" 
 
 test "a coin that was pulled back buys nothing" {
   var rig = paid_with([:tome], [tube(20, 5)])
-  for beams in [Beams.inner, :both, :outer, :neither] { rig.feed(Reading { beams }) }
+  rig.pull_back()
   expect rig.sell(100) fails :locked
   expect rig.refund() fails :locked
 }

@@ -2,9 +2,9 @@
 // each command that the box gives, and the very tick on which it does.
 
 import coinbox {
-  Amount, Beams, CoinBox, Currency, Denomination, Event, Figures, Journal, Mechanism, Reading,
-  Route, Sample, Settings, Tube, Value, Window,
+  CoinBox, Currency, Denomination, Figures, Reading, Sample, Settings, Tube, Value, Window,
 }
+import ./harness { Harness, Output, Recorder }
 
 pub const settings: Settings = Settings {
   threshold: 64,
@@ -15,20 +15,6 @@ pub const settings: Settings = Settings {
   passage_ticks: 9,
   sorter_ticks: 5,
   payout_ticks: 7,
-}
-
-pub type Output = gate(Bool) | sorter(Route) | push(Size) | report(Event)
-
-type Recorder { outputs: List<Output> = [] }
-
-Recorder is Mechanism {
-  fn set_gate(edit self, is_open: Bool) { @outputs.push(:gate(is_open)) }
-  fn set_sorter(edit self, route: Route) { @outputs.push(:sorter(route)) }
-  fn push(edit self, tube: Size) { @outputs.push(:push(tube)) }
-}
-
-Recorder is Journal {
-  fn record(edit self, event: Event) { @outputs.push(:report(event)) }
 }
 
 // Its coins are worth what the simulator's are. Only their cores differ, and read 100 times that.
@@ -47,7 +33,17 @@ fn currency() -> Currency {
 pub type Probe {
   pub box: CoinBox,
   pub held: Sample? = none,  // While something is held over the coils, every reading shows it.
-  recorder: Recorder = Recorder {},
+  recorder: Recorder = Recorder.new(),
+}
+
+pub Probe is Harness {
+  fn drive<E>(edit self, call: fn(edit CoinBox, edit Recorder) fails E) fails E {
+    call(edit @box, edit @recorder)
+  }
+
+  fn shown(self, reading: Reading) -> Reading {
+    Reading { ..reading, coils: @held else reading.coils }
+  }
 }
 
 pub fn Probe.new(tubes: [Tube], timings: Settings = settings) -> Probe {
@@ -59,12 +55,7 @@ pub fn Probe.restart(figures: Figures, timings: Settings = settings) -> Probe {
 }
 
 // Returns what the box has done since the last call.
-pub fn Probe.outputs(edit self) -> List<Output> { replace(edit @recorder.outputs, []) }
-
-pub fn Probe.feed(edit self, reading: Reading) {
-  coils = @held else reading.coils
-  with Mechanism, Journal = edit @recorder { @box.tick(Reading { ..reading, coils }) }
-}
+pub fn Probe.outputs(edit self) -> List<Output> { @recorder.drain() }
 
 pub fn Probe.wait(edit self, ticks: Int) {
   for _ in 0..ticks { @feed(Reading {}) }
@@ -74,18 +65,10 @@ pub fn Probe.show_coils(edit self, levels: [(u16, u16)]) {
   for (front, rear) in levels { @feed(Reading { coils: Sample { front, rear } }) }
 }
 
-pub fn Probe.show_beams(edit self, readings: [Beams]) {
-  for beams in readings { @feed(Reading { beams }) }
-}
-
 // This takes five ticks, and leaves the coin three ticks from the gate.
 pub fn Probe.roll(edit self, value: Value) {
   @show_coils([(value * 100, 0), (value * 100, 0), (value * 100, 500), (0, 500), (0, 0)])
 }
-
-// Each of these takes four ticks.
-pub fn Probe.pass_inward(edit self) { @show_beams([:outer, :both, :inner, :neither]) }
-pub fn Probe.pull_back(edit self) { @show_beams([:inner, :both, :outer, :neither]) }
 
 // Takes a coin all the way in, and forgets what the box has done.
 pub fn Probe.pay(edit self, value: Value) {
@@ -104,28 +87,4 @@ pub fn Probe.collect(edit self) -> List<Size> {
   }
 
   pushed
-}
-
-pub fn Probe.sell(edit self, price: Amount) {
-  with Mechanism, Journal = edit @recorder { @box.sell(price) }
-}
-
-pub fn Probe.open_charge(edit self, price: Amount) {
-  with Mechanism, Journal = edit @recorder { @box.open_charge(price) }
-}
-
-pub fn Probe.change_price(edit self, price: Amount) {
-  with Mechanism, Journal = edit @recorder { @box.change_price(price) }
-}
-
-pub fn Probe.refund(edit self) {
-  with Mechanism, Journal = edit @recorder { @box.refund() }
-}
-
-pub fn Probe.repay(edit self, amount: Amount) {
-  with Journal = edit @recorder { @box.repay(amount) }
-}
-
-pub fn Probe.cancel_credit(edit self, amount: Amount) {
-  with Journal = edit @recorder { @box.cancel_credit(amount) }
 }

@@ -2,6 +2,7 @@
 
 import coinbox { Amount, Event, Reading, Value }
 import coinbox/simulator { Piece }
+import ./harness { Harness }
 import ./probe { Probe, settings }
 import ./rig { Rig }
 import ./tubes { fives_paid, nine_fives, tube }

@@ -2,6 +2,7 @@
 
 import coinbox { Figures, Reading, Tube }
 import json { Json }
+import ./harness { Harness }
 import ./probe { Probe }
 import ./steps { Steps, stock, take_step }
 import ./tubes { nine_fives, tube }

@@ -1,29 +1,50 @@
 // A box in a simulated mechanism, with a record of what it has reported.
 
-import coinbox { Amount, CoinBox, Currency, Event, Journal, Mechanism, Reading, Tube }
+import coinbox { CoinBox, Currency, Event, Mechanism, Tube }
 import coinbox/simulator { Machine, Piece, Speed }
+import ./harness { Harness, Recorder }
 
 pub const learned: Currency = simulator.learn_currency()
 
-type Recorder { events: List<Event> = [] }
-
-Recorder is Journal {
-  fn record(edit self, event: Event) { @events.push(event) }
+pub type Rig {
+  pub box: CoinBox,
+  pub machine: Machine,
+  recorder: Recorder = Recorder.new(),
+  reported: List<Event> = [],
 }
 
-pub type Rig { pub box: CoinBox, pub machine: Machine, recorder: Recorder = Recorder {} }
+pub Rig is Harness {
+  // Even a call that's refused has its outputs passed on, so that a test can see there were none.
+  fn drive<E>(edit self, call: fn(edit CoinBox, edit Recorder) fails E) fails E {
+    call(edit @box, edit @recorder) catch refusal {
+      @pass_on_outputs()
+      fail refusal
+    }
+
+    @pass_on_outputs()
+  }
+}
+
+// Gives the machine the box's commands, and keeps its reports.
+fn Rig.pass_on_outputs(edit self) {
+  for output in @recorder.drain() {
+    with Mechanism = edit @machine {
+      match output {
+        :gate(is_open) => Mechanism.set_gate(is_open)
+        :sorter(route) => Mechanism.set_sorter(route)
+        :push(tube) => Mechanism.push(tube)
+        :report(event) => @reported.push(event)
+      }
+    }
+  }
+}
 
 pub fn Rig.new(tubes: [Tube], seed: Int = 0, currency: Currency = learned) -> Rig {
   Rig { box: CoinBox.new(currency, tubes, simulator.settings), machine: Machine.new(tubes, seed) }
 }
 
 // Returns what has been reported since the last call.
-pub fn Rig.events(edit self) -> List<Event> { replace(edit @recorder.events, []) }
-
-// Gives the box a reading that needn't come from the machine.
-pub fn Rig.feed(edit self, reading: Reading) {
-  with Mechanism = edit @machine, Journal = edit @recorder { @box.tick(reading) }
-}
+pub fn Rig.events(edit self) -> List<Event> { replace(edit @reported, []) }
 
 pub fn Rig.run(edit self, ticks: Int) {
   for _ in 0..ticks { @feed(@machine.step()) }
@@ -38,30 +59,6 @@ pub fn Rig.settle(edit self) {
 pub fn Rig.drop(edit self, piece: Piece, speed: Speed = 0.5) {
   @machine.insert(piece, speed)
   @settle()
-}
-
-pub fn Rig.sell(edit self, price: Amount) {
-  with Mechanism = edit @machine, Journal = edit @recorder { @box.sell(price) }
-}
-
-pub fn Rig.open_charge(edit self, price: Amount) {
-  with Mechanism = edit @machine, Journal = edit @recorder { @box.open_charge(price) }
-}
-
-pub fn Rig.change_price(edit self, price: Amount) {
-  with Mechanism = edit @machine, Journal = edit @recorder { @box.change_price(price) }
-}
-
-pub fn Rig.refund(edit self) {
-  with Mechanism = edit @machine, Journal = edit @recorder { @box.refund() }
-}
-
-pub fn Rig.repay(edit self, amount: Amount) {
-  with Journal = edit @recorder { @box.repay(amount) }
-}
-
-pub fn Rig.cancel_credit(edit self, amount: Amount) {
-  with Journal = edit @recorder { @box.cancel_credit(amount) }
 }
 
 pub fn Rig.restock(edit self, at: Size, count: Size) {

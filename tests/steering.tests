@@ -1,6 +1,7 @@
 // What the gate and the sorter are told, and on which tick.
 
 import coinbox { Settings }
+import ./harness { Harness }
 import ./probe { Probe, settings }
 import ./tubes { tube }
 

@@ -1,6 +1,7 @@
 // All that can happen to a probe, as steps for tests to generate.
 
 import coinbox { Reading, Tube }
+import ./harness { Harness }
 import ./probe { Probe, settings }
 import ./tubes { tube }
 

@@ -2,7 +2,8 @@
 
 import coinbox { Route, Settings, Tube }
 import coinbox/simulator { Machine }
-import ./probe { Output, Probe, settings }
+import ./harness { Harness, Output }
+import ./probe { Probe, settings }
 import ./rig { Rig }
 import ./steps { Steps, stock, take_step }
 import ./tubes { nine_fives, tube }

@@ -3,7 +3,8 @@
 import coinbox { CoinBox, Tube, Value }
 import random
 import coinbox/simulator { Piece }
-import ./probe { Output, Probe }
+import ./harness { Harness, Output }
+import ./probe { Probe }
 import ./rig { Rig }
 import ./steps { Step, Steps, stock, take_step }
 import ./tubes { payable, tube }
