@@ -12,7 +12,7 @@ fn CoinBox.watch_coils(edit self, sample: Sample) {
 
   claim @has_seen(sample) and not (@scanner.is_busy() and @is_gate_open)
   claim @approach_ticks_left == @approach_ticks_after(old self)
-  claim @has_timed_coils(old self)
+  claim @keeps_blocked_coils_rule(old self)
 
   // What's judged is the coin that was measured, and each one is.
   claim before CoinBox.decide(_, coin) { trace.Scanner.feed returned some(:coin(coin)) }
@@ -231,7 +231,7 @@ spec fn CoinBox.should_admit(self, coin: trace.Coin) -> Bool {
 spec fn CoinBox.has_just_admitted(self, before: CoinBox) -> Bool {
   before.phase is :idle
     and @phase is :admitting(_, value)
-    and (before.charge is none or before.passes(value))
+    and (if before.charge is none { not before.has_had_charge } else { before.passes(value) })
     and @is_gate_open
     and @phase_ticks_left == @settings.passage_ticks
 }
@@ -258,14 +258,6 @@ spec fn CoinBox.reports_suspect_tube(self) -> Bool {
 spec fn CoinBox.has_seen(self, sample: Sample) -> Bool {
   level = max(sample.front, sample.rear)
   if @scanner.is_busy() { level >= @settings.threshold / 2 } else { level < @settings.threshold }
-}
-
-spec fn CoinBox.has_timed_coils(self, before: CoinBox) -> Bool {
-  if @scanner.is_busy() {
-    @scanner.age == min(before.scanner.age + 1, @settings.blocked_ticks)
-  } else {
-    not before.scanner.is_stuck() or Journal.record(:returned(none, :unreadable)) called
-  }
 }
 
 spec fn CoinBox.reports_blockage(self, before: CoinBox, reports: [CallOf<Journal.record>]) -> Bool {

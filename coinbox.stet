@@ -5,7 +5,7 @@
 
 pub module
 
-part acceptor, attendant, charge, journal, mechanism, payout, restart
+part acceptor, attendant, charge, journal, mechanism, payout, restart, rules
 
 import ./books
 import ./change
@@ -227,175 +227,25 @@ pub fn CoinBox.are_coils_blocked(self) -> Bool {
 pub fn CoinBox.tick(edit self, reading: Reading) uses Journal, Mechanism {
   require if reading.fallen_from is some(tube) { tube < @tubes.size }
 
-  // Only the coin that was admitted earns credit, as it passes inward, and only once.
-  claim if old @phase is :admitting(_, value) and (old @exit).confirms(reading.beams) {
-    @books.accepted == old @books.accepted + value and @phase is not :admitting(_, _)
-  } else {
-    @books.accepted == old @books.accepted
-  }
+  // Each of these is named for a rule in README.md, and is written out in rules.stet.
+  claim @keeps_credit_rule(old self, reading)
+  claim @keeps_gate_rule(old self, reading)
+  claim @keeps_reports_rule(old self, reading)
+  claim @keeps_blocked_coils_rule(old self)
+  claim @keeps_routing_rule(old self, reading)
+  claim @keeps_suspect_tubes_rule(old self, reading)
+  claim @keeps_ending_a_charge_rule(old self, reading)
+  claim @keeps_no_debt_from_a_charge_rule(old self, reading)
+  claim @keeps_paying_rule(old self, reading)
+  claim @keeps_debts_rule(old self, reading)
+  claim @keeps_locking_rule(old self, reading)
 
-  // The exit sensor is given every reading, and a passage outward locks the box.
-  spec is_pulled = (old @exit).sees_pull(reading.beams)
-  claim @exit.seen == if reading.beams == :neither { [] } else { old @exit.seen + [reading.beams] }
-  claim @is_locked == (old @is_locked or is_pulled)
-  claim if old @is_locked { @books.accepted == old @books.accepted }
-  claim if is_pulled { Journal.record(:pulled_back) called }
-
-  // The gate is shut while anything is over the coils, and no coin is due for longer than it may
-  // take.
-  claim @has_seen(reading.coils) and not (@scanner.is_busy() and @is_gate_open)
-  claim if @phase is :admitting(_, _) {
-    if old @phase is :idle {
-      @is_gate_open and @phase_ticks_left == @settings.passage_ticks - 1
-    } else {
-      @phase == old @phase and @phase_ticks_left == old @phase_ticks_left - 1
-    }
-  }
-
-  // Every tick that the coils stay covered is counted, and whatever blocked them is returned.
-  claim @has_timed_coils(old self)
-
-  // A coin that has been over the coils during a charge is never admitted with no charge open.
-  claim @has_had_charge
-    == if (old @scanner).is_busy() { old @has_had_charge } else { old @charge is not none }
-  claim if @has_had_charge and old @phase is :idle and @phase is :admitting(_, _) {
-    @charge is not none
-  }
-
-  // Whatever is turned away keeps the gate shut for the whole of its way there.
-  claim @approach_ticks_left == max(0, @approach_ticks_after(old self) - 1)
-
-  // A stray is reported, and has its full time to land.
-  spec is_stray = (old self).sees_stray(reading.beams)
-  claim if is_stray { Journal.record(:stray_coin) called }
-  claim @stray_ticks_left
-    == if is_stray { @settings.sorter_ticks - 1 } else { max(0, old @stray_ticks_left - 1) }
-
-  // A tube becomes suspect, and is reported, just when a stray heads for it. No tick clears that.
-  claim every at, tube in old @tubes {
-    @tubes[at].is_suspect == (tube.is_suspect or (old self).sees_stray_for(at, reading.beams))
-  }
-
-  claim if is_stray { (old self).reports_suspect_tube() }
-
-  // A coin that was due is reported with its value, whether or not it passed.
-  claim @reports_admitted_coin(old @phase)
-
-  // A credited coin is counted where the sorter sends it, and nowhere else. One that falls is taken
-  // off its tube.
-  spec gain = if old @phase is :admitting(_, value) and (old @exit).confirms(reading.beams) {
-    Int(value)
-  } else {
-    0
-  }
-
-  claim if gain > 0 {
-    is_first_choice(@route, old @tubes, gain)
-  } else {
-    @route == old @route or old @phase_ticks_left == 0
-  }
-
-  claim @cashbox == old @cashbox + if @route is :cashbox { gain } else { 0 }
-  claim @tubes.size == old @tubes.size and every at, tube in old @tubes {
-    @tubes[at].count
-      == max(0, tube.count + Int(gain > 0 and @route == :tube(at)) - Int(reading.fallen_from == at))
-  }
-
-  // The sorter waits for a credited coin for just as long as it may take to land.
-  claim if gain > 0 {
-    @phase is :sorting and @phase_ticks_left == @settings.sorter_ticks - 1
-  } else if old @phase is :sorting and old @phase_ticks_left > 0 {
-    @phase is :sorting and @phase_ticks_left == old @phase_ticks_left - 1
-  } else {
-    @phase is not :sorting
-  }
-
-  // A covered charge is settled on the tick that the sorter goes back, or that the coin that's due
-  // is given up on. Locking calls it off, and nothing else in a tick ends it.
-  spec settles = (old self).settles_on(reading.beams)
-  claim if settles {
-    @has_settled(old self)
-  } else {
-    @books.sales == old @books.sales and @charge == if is_pulled { none } else { old @charge }
-  }
-
-  claim if is_pulled { (old self).reports_called_off() }
-
-  // Unless a tube spills or turns suspect, a coin that's due toward a charge passes its test, so
-  // taking it leaves a charge that can be settled. That stays so, and its sale leaves no debt.
-  spec is_calm = reading.fallen_from is none and not (is_stray and old @route is :tube(_))
-  claim if is_calm and @charge is not none and @phase is :admitting(_, value) {
-    @passes(value) == (old @phase is :idle or (old self).passes(value))
-  }
-
-  claim if is_calm and gain > 0 and (old self).passes(gain) { @can_settle() }
-  claim if is_calm and gain == 0 and not is_pulled and (old self).can_settle() {
-    if settles { @final_debts() == old @books.debts } else { @can_settle() }
-  }
-
-  // A calm tick also keeps what `change_price` relies on, and takes no charge's change away.
-  claim if is_calm and gain == 0 and @charge is not none and (old self).is_assured() {
-    @is_assured()
-  }
-
-  claim if is_calm and settles { @tubes == old @tubes }
-
-  // A tube is given up on, and reported, just when its coin hasn't fallen in time.
-  claim every at, tube in old @tubes {
-    @tubes[at].is_jammed
-      == (tube.is_jammed or ((old self).is_overdue(at) and reading.fallen_from != at))
-  }
-
-  claim if old @phase is :paying(tube) and @tubes[tube].is_jammed {
-    Journal.record(:jammed(tube)) called
-  }
-
-  // Change counts as paid only when it's seen to fall, and a payout leaves no credit behind.
-  claim if old @phase is :paying(tube) and reading.fallen_from == tube {
-    @books.change == old @books.change + @tubes[tube].value
-  } else {
-    @books.change == old @books.change
-  }
-
-  claim if reading.fallen_from is some(tube) and old @phase != :paying(tube) {
-    Journal.record(:spilled(@tubes[tube].value)) called
-  }
-
-  claim if old @phase is :paying(_) or settles {
-    @is_paying_all()
-  } else {
-    @phase is not :paying(_)
-  }
-
-  // A debt is only what the tubes couldn't pay. Nothing adds to it but a jam or a spill.
-  claim if old @phase is :paying(tube) and reading.fallen_from != tube {
-    if (old self).is_overdue(tube) {
-      @has_planned_since(old @books)
-    } else {
-      @books == old @books
-        and @phase == old @phase
-        and @phase_ticks_left == old @phase_ticks_left - 1
-    }
-  } else if old @phase is :paying(_) {
-    @final_debts() == (old self).final_debts()
-  } else {
-    settles or @books.debts == old @books.debts
-  }
-
-  // Each coin gets one push, and only once the coin before it has fallen or been given up on.
-  claim if settles
-      or (old @phase is :paying(tube)
-        and (reading.fallen_from == tube or (old self).is_overdue(tube))) {
-    @has_pushed_once()
-  } else {
-    Mechanism.push never called
-  }
-
-  // No trouble is reported that didn't happen.
+  // Reports: no trouble is reported that didn't happen.
   claim before Journal.record(event) { (old self).has_grounds_for(event, reading) }
 
-  claim never uses Mechanism.push except [CoinBox.push]
+  // The gate, and Paying: nothing goes around the helpers whose claims say when those may move.
   claim never uses Mechanism.set_gate except [CoinBox.decide, CoinBox.shut_gate]
+  claim never uses Mechanism.push except [CoinBox.push]
 
   if not @scanner.is_busy() { @has_had_charge = @charge is not none }
 
@@ -405,14 +255,15 @@ pub fn CoinBox.tick(edit self, reading: Reading) uses Journal, Mechanism {
   @watch_coils(reading.coils)
   prove is_reported(old @books, @books, Journal.record.calls)
   prove @answers_each_coin(old self, Journal.record.calls)
-  prove @is_sale_due() == settles
+  prove @reports_end_once(old self, Journal.record.calls)
   prove @reports_blockage(old self, Journal.record.calls)
+  prove @is_sale_due() == (old self).settles_on(reading.beams)
   if reading.fallen_from is some(tube) { @watch_tubes(tube) }
-  prove @is_sale_due() == settles
   prove is_reported(old @books, @books, Journal.record.calls)
   prove @answers_each_coin(old self, Journal.record.calls)
   prove @reports_end_once(old self, Journal.record.calls)
   prove @reports_blockage(old self, Journal.record.calls)
+  prove @is_sale_due() == (old self).settles_on(reading.beams)
   @count_down()
 }
 
