@@ -37,6 +37,8 @@ type Phase =
   | sorting                     // A coin that got credit hasn't landed yet.
   | paying(Size)                // This tube was pushed, and its coin hasn't fallen yet.
 
+// Its claims are headed by the names of README.md's rules. They say what always holds, and which
+// calls may change what. How a call changes it is claimed on that call.
 pub type CoinBox {
   settings: Settings,
   pub readonly currency: Currency,
@@ -59,8 +61,8 @@ pub type CoinBox {
   scanner: trace.Scanner,
   exit: exit_sensor.ExitSensor,
   planner: change.Planner,
-  is_gate_open: Bool = false,
-  route: Route = :cashbox,  // Where the sorter was last told to lead.
+  is_gate_open: Bool = false,  // What the gate was last told.
+  route: Route = :cashbox,     // Where the sorter was last told to lead.
   phase: Phase = :idle,
   phase_ticks_left: u32 = 0,
 
@@ -73,9 +75,26 @@ pub type CoinBox {
   claim @planner.is_for(@tubes) and @scanner.threshold == @settings.threshold
   claim @scanner.stuck_age == @settings.blocked_ticks
   claim every method { @settings == old @settings and @currency == old @currency }
+
+  // Credit, Paying and Ending a charge: what has to hold in each phase.
   claim @allows(@phase)
+
+  // Books: each account has its own way in, and whatever changes one reports it.
   claim @cashbox <= @books.accepted
-  // The gate is open only while a coin is due. The field is what the gate was last told.
+  claim every method { is_reported(old @books, @books, Journal.record.calls) }
+  claim every method except [tick, watch_exit, take_coin, cancel_credit] {
+    @books.accepted == old @books.accepted
+  }
+  claim every method except [tick, watch_tubes, repay] { @books.change == old @books.change }
+  claim every method except [sell, open_charge, change_price] {
+    @books.sales == old @books.sales or ((old self).is_covered() and @charge is none)
+  }
+  claim every pub method except [tick, sell, open_charge, change_price, refund, repay] {
+    @books.debts == old @books.debts
+  }
+
+  // The gate: only `decide` opens it, and it's open only while a coin is due. Nothing cuts short
+  // the wait behind a coin that was turned away, or behind a stray.
   claim if @is_gate_open { @phase is :admitting(_, _) }
   claim every method {
     @is_gate_open == gate_after(old @is_gate_open, Mechanism.set_gate.calls)
@@ -83,94 +102,45 @@ pub type CoinBox {
   claim every method except [tick, watch_coils, decide] {
     Mechanism.set_gate(true) never called and (old @is_gate_open or not @is_gate_open)
   }
-  // Nothing cuts short the wait behind a coin that was turned away, or behind a stray.
-  claim every method except [tick, count_down, watch_coils, decide, turn_away] {
-    @approach_ticks_left == old @approach_ticks_left
+  claim every pub method except [tick] { @approach_ticks_left == old @approach_ticks_left }
+  claim every pub method except [tick] { @stray_ticks_left == old @stray_ticks_left }
+
+  // Reports: whatever leaves the coils gets one. These helpers each do only part of that.
+  claim every method except [decide, turn_away, begin, settle_charge] {
+    @answers_each_coin(old self, Journal.record.calls)
   }
-  claim every method except [tick, count_down, watch_exit] {
-    @stray_ticks_left == old @stray_ticks_left
-  }
-  // The sorter leads to the cashbox, except for a coin that got credit.
+
+  // Blocked coils: only a reading blocks them, which is reported then, once, and at no other time.
+  claim every method except [tick, watch_coils] { @scanner == old @scanner }
+  claim every method { @reports_blockage(old self, Journal.record.calls) }
+
+  // Routing, and Suspect tubes: the sorter leads to the cashbox, except for a coin that got credit.
+  // The stock changes only when a coin moves, or the attendant says so.
   claim if @route is :tube(at) { @phase is :sorting and at < @tubes.size }
   claim every method {
     @route == route_after(old @route, Mechanism.set_sorter.calls)
   }
-  claim every method except [tick, watch_exit, take_coin, count_down, finish_sorting] {
-    @route == old @route
-  }
-  // The stock changes only when a coin moves, or the attendant says so.
+  claim every pub method except [tick] { @route == old @route }
   claim every pub method except [tick, restock] { @tubes == old @tubes }
-  claim every method except [tick, watch_exit, take_coin, empty_cashbox] {
-    @cashbox == old @cashbox
-  }
-  // Each account has its own way in, and whatever changes the books reports it.
-  claim every method except [tick, watch_exit, take_coin, cancel_credit] {
-    @books.accepted == old @books.accepted
-  }
-  claim every method except [
-    sell,
-    open_charge,
-    change_price,
-    tick,
-    count_down,
-    finish_sorting,
-    give_up_on_coin,
-    settle_charge,
-  ] { @books.sales == old @books.sales }
-  claim every method except [tick, watch_tubes, repay] { @books.change == old @books.change }
-  claim every pub method except [
-    tick,
-    sell,
-    open_charge,
-    change_price,
-    refund,
-    repay,
-    cancel_credit,
-  ] { @books == old @books }
-  claim every method { is_reported(old @books, @books, Journal.record.calls) }
-  // Only an attendant changes the figures without a report, so a program knows when to save them.
-  claim every pub method except [restock, empty_cashbox, unlock] {
-    if Journal.record never called {
-      @books == old @books
-        and @cashbox == old @cashbox
-        and @is_locked == old @is_locked
-        and @tubes == old @tubes
-    }
-  }
-  // Whatever leaves the coils gets one report. These four helpers each do only part of that.
-  claim every method except [decide, turn_away, begin, settle_charge] {
-    @answers_each_coin(old self, Journal.record.calls)
-  }
-  // Coils that become blocked are reported then, once, and at no other time.
-  claim every method { @reports_blockage(old self, Journal.record.calls) }
-  // Only a tick locks the box, and only `unlock` unlocks it. Meanwhile it admits and sells nothing.
-  claim every method except [tick, watch_exit, unlock] { @is_locked == old @is_locked }
-  claim every method {
-    if old @is_locked { Mechanism.set_gate(true) never called }
-  }
-  // A locked box has no charge open, so unlocking it can't lead to a sale.
-  claim if @is_locked { @charge is none }
-  // Only `change_price` gives a charge another price. Its end is reported once, as sold or as
-  // called off.
+  claim every pub method except [tick, empty_cashbox] { @cashbox == old @cashbox }
+
+  // Opening a charge: nothing else changes its price or ends it. While it stays open, only a tick
+  // changes its credit, the tubes or what's moving.
   claim every method except [open_charge, change_price] {
     @charge == old @charge or @charge is none
   }
-  claim every method except [
-    open_charge,
-    change_price,
-    refund,
-    tick,
-    watch_exit,
-    count_down,
-    finish_sorting,
-    give_up_on_coin,
-    settle_charge,
-  ] { @charge == old @charge }
+  claim every pub method except [tick, open_charge, change_price, refund] { @charge == old @charge }
+  claim every pub method except [tick] {
+    if old @charge is not none and @charge is not none {
+      @tubes == old @tubes and @books.credit == old @books.credit and @phase == old @phase
+    }
+  }
+
+  // Ending a charge: that's reported once, and remembered for the coin that's over the coils. A
+  // coin that's admitted toward a charge keeps it open for as long as it's due.
   claim every method except [sell, open_charge] {
     @reports_end_once(old self, Journal.record.calls)
   }
-  // However a charge ends, it's remembered for the coin that's over the coils. A coin that's
-  // admitted toward one keeps it open for as long as it's due.
   claim if @charge is not none { @has_had_charge }
   claim every method except [tick] {
     @has_had_charge == (old @has_had_charge or @charge is not none)
@@ -178,23 +148,26 @@ pub type CoinBox {
   claim every pub method {
     if old @charge is not none and @phase is :admitting(_, _) { @charge is not none }
   }
-  // While a charge stays open, only a tick changes its credit, the tubes or what's moving.
-  claim every pub method except [tick] {
-    if old @charge is not none and @charge is not none {
-      @tubes == old @tubes and @books.credit == old @books.credit and @phase == old @phase
-    }
-  }
-  // Nothing else pays from the tubes.
+
+  // Paying: nothing else pushes a tube. Only a tick ends a coin's movement, or counts down to that.
   claim every pub method except [tick, sell, open_charge, change_price, refund] {
     Mechanism.push never called
   }
-  // Only a tick ends a coin's movement, or counts down to that.
   claim every pub method except [tick] {
     old @phase is :idle or (@phase == old @phase and @phase_ticks_left == old @phase_ticks_left)
   }
-  // Only a reading changes what the sensors have seen.
+
+  // Locking: only a reading locks the box, and only `unlock` unlocks it. Meanwhile it admits
+  // nothing, and has no charge open, so unlocking it can't lead to a sale.
   claim every method except [tick, watch_exit] { identical(@exit, old @exit) }
-  claim every method except [tick, watch_coils] { @scanner == old @scanner }
+  claim every pub method except [tick, unlock] { @is_locked == old @is_locked }
+  claim every method { not old @is_locked or Mechanism.set_gate(true) never called }
+  claim if @is_locked { @charge is none }
+
+  // Restarts: only an attendant changes the figures unreported, so a program knows when to save.
+  claim every pub method except [restock, empty_cashbox, unlock] {
+    if Journal.record never called { @has_same_figures(old self) }
+  }
 
 // Each tube's count has to be the number of coins that it really holds.
 pub fn CoinBox.new(take currency: Currency, take tubes: List<Tube>, settings: Settings) -> CoinBox {

@@ -115,3 +115,10 @@ pub fn CoinBox.restart(take currency: Currency, figures: Figures, settings: Sett
     is_locked: figures.is_locked,
   }
 }
+
+spec fn CoinBox.has_same_figures(self, other: CoinBox) -> Bool {
+  @books == other.books
+    and @cashbox == other.cashbox
+    and @is_locked == other.is_locked
+    and @tubes == other.tubes
+}
