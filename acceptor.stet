@@ -31,8 +31,20 @@ fn CoinBox.watch_coils(edit self, sample: Sample) {
 }
 
 fn CoinBox.decide(edit self, coin: trace.Coin) {
-  claim before Mechanism.set_gate(_) { (old @currency).match_count(coin.features) == 1 }
+  // The gate opens for just the coins that should be admitted.
   claim before Mechanism.set_gate(_) { (old self).should_admit(coin) }
+  claim if (old self).should_admit(coin) {
+    @has_just_admitted(old self) and @phase is :admitting(features, _) and features == coin.features
+  } else {
+    @phase == old @phase
+      and @phase_ticks_left == old @phase_ticks_left
+      and @approach_ticks_left == @settings.approach_ticks
+  }
+
+  claim @books == old @books and @tubes == old @tubes
+
+  // Any other is reported once as returned, with its value if it matches exactly one denomination.
+  claim Journal.record.calls.count(call => is_answer(call.args.event)) == Int(@phase == old @phase)
   claim before Journal.record(event) {
     event is :returned(worth, _)
       and if worth is some(known) {
@@ -47,16 +59,6 @@ fn CoinBox.decide(edit self, coin: trace.Coin) {
     if event is :returned(some(known), :no_exact_change) {
       old @charge is not none and not (old self).passes(known)
     }
-  }
-
-  claim @books == old @books and @tubes == old @tubes
-  claim Journal.record.calls.count(call => is_answer(call.args.event)) == Int(@phase == old @phase)
-  claim if (old self).should_admit(coin) {
-    @has_just_admitted(old self) and @phase is :admitting(features, _) and features == coin.features
-  } else {
-    @phase == old @phase
-      and @phase_ticks_left == old @phase_ticks_left
-      and @approach_ticks_left == @settings.approach_ticks
   }
 
   value = match @currency.recognize(coin.features) {

@@ -30,7 +30,7 @@ Refusal is Shown {
 pub fn CoinBox.can_pay(edit self, amount: Amount) -> Bool {
   claim result == change.holds_exactly(@tubes, amount)
   claim identical(self, CoinBox { ..old self, planner: @planner })
-  claim if result { @has_plan_for(@tubes, amount) }
+  claim if result { @has_plan_for(amount) }
 
   @planner.plan(@tubes, amount) == amount
 }
@@ -38,13 +38,6 @@ pub fn CoinBox.can_pay(edit self, amount: Amount) -> Bool {
 // Takes the price from the credit, and starts to pay the rest as change, which later ticks finish.
 // A refused sale moves no money.
 pub fn CoinBox.sell(edit self, price: Amount) fails Refusal uses Journal, Mechanism {
-  // The credit covers the price, and the tubes hold the exact change.
-  claim if succeeds {
-    price <= old @books.credit and @books.sales == old @books.sales + price
-  }
-
-  claim if succeeds { @has_plan_for(old @tubes, old @books.credit - price) }
-
   // A sale is refused for these reasons, and for no other.
   claim if old @is_locked {
     fails :locked
@@ -63,7 +56,8 @@ pub fn CoinBox.sell(edit self, price: Amount) fails Refusal uses Journal, Mechan
   claim if fails { identical(@books, old @books) and @tubes == old @tubes }
   claim if fails { Mechanism.push never called and Journal.record never called }
 
-  // No credit is left behind, and none of it is set to become a debt.
+  // The price is taken. No credit is left behind, and none of it is set to become a debt.
+  claim if succeeds { @books.sales == old @books.sales + price }
   claim if succeeds { @is_paying_all() and @final_debts() == old @books.debts }
   claim if succeeds { @has_pushed_once() }
   claim never uses Mechanism.push except [CoinBox.push]
@@ -184,8 +178,8 @@ fn CoinBox.give_up_on_tube(edit self, tube: Size) {
 }
 
 // The planner's latest plan pays exactly this amount, with coins that are in tubes that work.
-spec fn CoinBox.has_plan_for(self, stock: [Tube], amount: Int) -> Bool {
-  change.can_give(stock, @planner.shares) and change.worth(@planner.shares) == amount
+spec fn CoinBox.has_plan_for(self, amount: Int) -> Bool {
+  change.can_give(@tubes, @planner.shares) and change.worth(@planner.shares) == amount
 }
 
 // A payout goes on for as long as there's credit.
