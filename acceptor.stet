@@ -134,24 +134,32 @@ fn CoinBox.watch_exit(edit self, beams: Beams) {
 
   match @exit.feed(beams) {
     none => {}
-    some(:inward) => if @phase is :admitting(_, value) {
-      @take_coin(value)
-    } else {
-      @stray_ticks_left = @settings.sorter_ticks
-      @books.post(:stray_coin)
-      if @route is :tube(at) and not @tubes[at].is_suspect {
-        @tubes[at].is_suspect = true
-        @books.post(:suspect(at))
-      }
-    }
-    some(:outward) => {
-      charge = @charge.take()  // This comes first, or giving up on the coin could make the sale.
-      if @phase is :admitting(_, value) { @give_up_on_coin(value) }
-      @books.post(:pulled_back)
-      if charge is some(price) { @books.post(:called_off(price)) }
-      @is_locked = true
-    }
+    some(:inward) => if @phase is :admitting(_, value) { @take_coin(value) } else { @note_stray() }
+    some(:outward) => @lock()
   }
+}
+
+fn CoinBox.note_stray(edit self) {
+  proved require @phase is not :admitting(_, _)
+
+  @stray_ticks_left = @settings.sorter_ticks
+  @books.post(:stray_coin)
+  if @route is :tube(at) and not @tubes[at].is_suspect {
+    @tubes[at].is_suspect = true
+    @books.post(:suspect(at))
+  }
+}
+
+// A coin that's being sorted or paid carries on, but one that's due can no longer earn credit.
+fn CoinBox.lock(edit self) {
+  if @phase is :admitting(_, value) {
+    @give_up_on_coin(value)
+    @phase = :idle
+  }
+
+  @books.post(:pulled_back)
+  if @charge.take() is some(price) { @books.post(:called_off(price)) }
+  @is_locked = true
 }
 
 fn CoinBox.take_coin(edit self, value: Value) {
@@ -178,32 +186,18 @@ fn CoinBox.tube_for(self, value: Value) -> Size? {
 }
 
 // The sorter rests on the cashbox, to keep stray coins out of the tubes.
-fn CoinBox.finish_sorting(edit self) {
-  proved require @phase is :sorting
-
+fn CoinBox.send_sorter_back(edit self) {
   Mechanism.set_sorter(:cashbox)
   @route = :cashbox
-  if @charge is some(price) and price <= @books.credit { return @settle_charge(price) }
-  @phase = :idle
 }
 
 fn CoinBox.give_up_on_coin(edit self, value: Value) {
   proved require @phase is :admitting(_, due) and due == value
-  claim Journal.record(:unconfirmed(value)) called and @tubes == old @tubes
-  claim if (old self).is_covered() {
-    @has_settled(old self) and @has_pushed_once()
-  } else {
-    @phase is :idle
-      and @phase_ticks_left == old @phase_ticks_left
-      and @books == old @books
-      and @charge == old @charge
-      and Mechanism.push never called
-  }
+  claim Journal.record.calls.size == 1 and Journal.record(:unconfirmed(value)) called
+  claim identical(self, CoinBox { ..old self, is_gate_open: false })
 
   @shut_gate()
   @books.post(:unconfirmed(value))
-  if @charge is some(price) and price <= @books.credit { return @settle_charge(price) }
-  @phase = :idle
 }
 
 fn CoinBox.shut_gate(edit self) {

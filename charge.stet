@@ -180,15 +180,26 @@ fn CoinBox.can_pay_with(edit self, coin: Value?, amount: Amount) -> Bool {
   is_payable
 }
 
-// Ends a covered charge, now that its last coin has landed or been given up on. The change may have
-// gone in the meantime.
-fn CoinBox.settle_charge(edit self, price: Amount) {
+// The coin that was on its way in has landed or been given up on. If the credit covers the charge,
+// that's now sold, or called off if its change has gone in the meantime.
+fn CoinBox.go_idle_or_settle_charge(edit self) {
   proved require @phase is :sorting | :admitting(_, _) and @route is :cashbox and not @is_gate_open
-  proved require @charge == price and price <= @books.credit
-  claim @tubes == old @tubes and @has_settled(old self) and @has_pushed_once()
+  claim @tubes == old @tubes
   claim Journal.record.calls.count(call => is_answer(call.args.event)) == 0
+  claim if (old self).is_covered() {
+    @has_settled(old self) and @has_pushed_once()
+  } else {
+    @phase is :idle
+      and @phase_ticks_left == old @phase_ticks_left
+      and @books == old @books
+      and @charge == old @charge
+      and Mechanism.push never called
+  }
 
   @phase = :idle
+  price = @charge else return
+  if price > @books.credit { return }
+
   @charge = none
   if @can_pay(@books.credit - price) {
     @books.post(:sold(price))

@@ -106,7 +106,7 @@ pub type CoinBox {
   claim every pub method except [tick] { @stray_ticks_left == old @stray_ticks_left }
 
   // Reports: whatever leaves the coils gets one. These helpers each do only part of that.
-  claim every method except [decide, turn_away, begin, settle_charge] {
+  claim every method except [decide, turn_away, begin, give_up_on_coin, go_idle_or_settle_charge] {
     @answers_each_coin(old self, Journal.record.calls)
   }
 
@@ -286,8 +286,14 @@ fn CoinBox.count_down(edit self) {
 
   match @phase {
     :idle => {}
-    :admitting(_, value) => @give_up_on_coin(value)
-    :sorting => @finish_sorting()
+    :admitting(_, value) => {
+      @give_up_on_coin(value)
+      @go_idle_or_settle_charge()
+    }
+    :sorting => {
+      @send_sorter_back()
+      @go_idle_or_settle_charge()
+    }
     :paying(tube) => @give_up_on_tube(tube)
   }
 }
