@@ -81,7 +81,7 @@ fn CoinBox.reason_to_reject(edit self, value: Value, coin: trace.Coin) -> Reject
   if not @exit.is_clear() { return :exit_blocked }
   if ticks_to_gate(coin, @settings) < @settings.gate_ticks { return :too_fast }
   if @charge is some(price) and not @could_settle_with(value, price) { return :no_exact_change }
-  if @charge is none and (@settings.needs_charge or @has_had_charge) { return :no_charge_open }
+  if @charge is none and (@settings.needs_charge or @is_coin_for_charge) { return :no_charge_open }
   none
 }
 
@@ -211,7 +211,7 @@ spec fn CoinBox.should_admit(self, coin: trace.Coin) -> Bool {
   @currency.match_count(coin.features) == 1
     and @currency.recognize(coin.features) is :one(value)
     and (if @charge is none {
-      not @settings.needs_charge and not @has_had_charge
+      not @settings.needs_charge and not @is_coin_for_charge
     } else {
       @passes(value)
     })
@@ -227,7 +227,7 @@ spec fn CoinBox.should_admit(self, coin: trace.Coin) -> Bool {
 spec fn CoinBox.has_just_admitted(self, before: CoinBox) -> Bool {
   before.phase is :idle
     and @phase is :admitting(_, value)
-    and (if before.charge is none { not before.has_had_charge } else { before.passes(value) })
+    and (if before.charge is none { not before.is_coin_for_charge } else { before.passes(value) })
     and @is_gate_open
     and @phase_ticks_left == @settings.passage_ticks
 }

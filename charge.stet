@@ -38,7 +38,7 @@ pub fn CoinBox.open_charge(edit self, price: Amount) fails Refusal uses Journal,
   if price <= @books.credit { return @sell(price) }
 
   @charge = price
-  @has_had_charge = true
+  @is_coin_for_charge = true  // A coin may be over the coils already.
 }
 
 // Gives the open charge a new price. If the credit covers that, it's sold at once, or by a later

@@ -54,9 +54,9 @@ pub type CoinBox {
   // The price of the charge that's open, if one is.
   pub readonly charge: Amount? = none,
 
-  // A charge has been open since the last tick that began with the coils clear. So whatever is over
-  // them was meant for a charge, even if that has ended.
-  has_had_charge: Bool = false,
+  // The coin that's over the coils was meant for a charge, since one has been open while it was
+  // there. If that has ended by the time the coin is judged, the coin comes back.
+  is_coin_for_charge: Bool = false,
 
   scanner: trace.Scanner,
   exit: exit_sensor.ExitSensor,
@@ -141,9 +141,9 @@ pub type CoinBox {
   claim every method except [sell, open_charge] {
     @reports_end_once(old self, Journal.record.calls)
   }
-  claim if @charge is not none { @has_had_charge }
+  claim if @charge is not none { @is_coin_for_charge }
   claim every method except [tick] {
-    @has_had_charge == (old @has_had_charge or @charge is not none)
+    @is_coin_for_charge == (old @is_coin_for_charge or @charge is not none)
   }
   claim every pub method {
     if old @charge is not none and @phase is :admitting(_, _) { @charge is not none }
@@ -220,7 +220,9 @@ pub fn CoinBox.tick(edit self, reading: Reading) uses Journal, Mechanism {
   claim never uses Mechanism.set_gate except [CoinBox.decide, CoinBox.shut_gate]
   claim never uses Mechanism.push except [CoinBox.push]
 
-  if not @scanner.is_busy() { @has_had_charge = @charge is not none }
+  // If the coils were clear, this reading may be a new coin's first. It's meant for any charge
+  // that's open now, so that's noted before a later step can end the charge.
+  if not @scanner.is_busy() { @is_coin_for_charge = @charge is not none }
 
   // The exit comes before the countdown, so that a stray counts on the tick that the sorter goes
   // back. The steps between the stages keep the proof from searching all four at once.

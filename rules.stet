@@ -115,14 +115,14 @@ spec fn CoinBox.keeps_ending_a_charge_rule(self, before: CoinBox, reading: Readi
   }
 
   // A coin that has been over the coils during a charge is never admitted with no charge open.
-  remembers_charge = @has_had_charge
-    == if before.scanner.is_busy() { before.has_had_charge } else { before.charge is not none }
+  remembers_charge = @is_coin_for_charge
+    == if before.scanner.is_busy() { before.is_coin_for_charge } else { before.charge is not none }
 
   ends_on_time and remembers_charge and not @has_admitted_late_coin(before)
 }
 
 spec fn CoinBox.has_admitted_late_coin(self, before: CoinBox) -> Bool {
-  before.phase is :idle and @phase is :admitting(_, _) and @has_had_charge and @charge is none
+  before.phase is :idle and @phase is :admitting(_, _) and @is_coin_for_charge and @charge is none
 }
 
 spec fn CoinBox.keeps_no_debt_from_a_charge_rule(self, before: CoinBox, reading: Reading) -> Bool {
