@@ -80,7 +80,10 @@ fn CoinBox.reason_to_reject(edit self, value: Value, coin: trace.Coin) -> Reject
   if @approach_ticks_left > 0 or @stray_ticks_left > 0 { return :crowded }
   if not @exit.is_clear() { return :exit_blocked }
   if ticks_to_gate(coin, @settings) < @settings.gate_ticks { return :too_fast }
-  if @charge is some(price) and not @could_settle_with(value, price) { return :no_exact_change }
+  if @charge is some(price) and not @can_pay_change_or_refund(value, price) {
+    return :no_exact_change
+  }
+
   if @charge is none and (@settings.needs_charge or @is_coin_for_charge) { return :no_charge_open }
   none
 }
@@ -163,7 +166,7 @@ fn CoinBox.lock(edit self) {
 }
 
 fn CoinBox.take_coin(edit self, value: Value) {
-  proved require @phase is :admitting(_, due) and due == value
+  proved require @phase is :admitting(_, admitted) and admitted == value
   claim @books.accepted == old @books.accepted + value and Journal.record(:credited(value)) called
   claim @has_stored(value, old self)
 
@@ -192,7 +195,7 @@ fn CoinBox.send_sorter_back(edit self) {
 }
 
 fn CoinBox.give_up_on_coin(edit self, value: Value) {
-  proved require @phase is :admitting(_, due) and due == value
+  proved require @phase is :admitting(_, admitted) and admitted == value
   claim Journal.record.calls.size == 1 and Journal.record(:unconfirmed(value)) called
   claim identical(self, CoinBox { ..old self, is_gate_open: false })
 

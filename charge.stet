@@ -49,7 +49,7 @@ pub fn CoinBox.change_price(edit self, price: Amount) fails Refusal uses Journal
     fails :locked
   } else if old @charge is none {
     fails :no_charge_open
-  } else if (old self).is_worse_at(price) {
+  } else if (old self).should_refuse_price(price) {
     fails :no_exact_change
   } else {
     succeeds
@@ -82,7 +82,9 @@ pub fn CoinBox.change_price(edit self, price: Amount) fails Refusal uses Journal
 
   // What the visitor was promised for each coin still holds, so no debt can come of this.
   claim if old @phase is :admitting(_, value) and (old self).passes(value) { @passes(value) }
-  claim if (old self).is_assured() and @charge is not none { @is_assured() }
+  claim if (old self).is_safe_if_no_coin_comes() and @charge is not none {
+    @is_safe_if_no_coin_comes()
+  }
 
   claim never uses Mechanism.push except [CoinBox.push]
 
@@ -90,9 +92,9 @@ pub fn CoinBox.change_price(edit self, price: Amount) fails Refusal uses Journal
   was = @charge else fail :no_charge_open
 
   // A coin that's due may or may not come. If it doesn't, the refund is as it was before that coin.
-  due: Value? = if @phase is :admitting(_, value) { value } else { none }
-  if @would_spoil(due, was, price) { fail :no_exact_change }
-  if due is not none and price <= @books.credit and @would_spoil(none, was, price) {
+  admitted: Value? = if @phase is :admitting(_, value) { value } else { none }
+  if @would_leave_worse_off(admitted, was, price) { fail :no_exact_change }
+  if admitted is not none and price <= @books.credit and @would_leave_worse_off(none, was, price) {
     fail :no_exact_change
   }
 
@@ -107,9 +109,9 @@ pub fn CoinBox.change_price(edit self, price: Amount) fails Refusal uses Journal
 
 // Whether, with this coin in too, the new price would lose the visitor a sale or a whole refund
 // that the old one allowed.
-fn CoinBox.would_spoil(edit self, coin: Value?, was: Amount, price: Amount) -> Bool {
+fn CoinBox.would_leave_worse_off(edit self, coin: Value?, was: Amount, price: Amount) -> Bool {
   claim result
-    == is_worse((old self).tubes_with(coin), old @books.credit + (coin else 0), was, price)
+    == leaves_worse_off((old self).tubes_with(coin), old @books.credit + (coin else 0), was, price)
   claim identical(self, CoinBox { ..old self, planner: @planner })
 
   credit = @books.credit + (coin else 0)
@@ -147,7 +149,7 @@ pub fn CoinBox.acceptable_coins(edit self) -> List<Value> {
       invariant values == (old self).passing(@currency.denominations[..at])
 
       value = @currency.denominations[at].value
-      if @could_settle_with(value, price) { values.push(value) }
+      if @can_pay_change_or_refund(value, price) { values.push(value) }
     }
   }
 
@@ -156,13 +158,13 @@ pub fn CoinBox.acceptable_coins(edit self) -> List<Value> {
 
 // Whether, with this coin in, the tubes could pay the exact change, or short of the price, refund
 // the whole credit.
-fn CoinBox.could_settle_with(edit self, value: Value, price: Amount) -> Bool {
+fn CoinBox.can_pay_change_or_refund(edit self, value: Value, price: Amount) -> Bool {
   proved require @charge == price and @books.credit < price
   claim result == (old self).passes(value)
   claim identical(self, CoinBox { ..old self, planner: @planner })
 
-  due = price - @books.credit
-  @can_pay_with(value, if value >= due { value - due } else { @books.credit + value })
+  surplus = @books.credit - price + value
+  @can_pay_with(value, if surplus >= 0 { surplus } else { @books.credit + value })
 }
 
 // Whether the tubes could pay exactly this, with any such coin where it would be sent.
@@ -218,40 +220,42 @@ spec fn CoinBox.is_sale_due(self) -> Bool {
 }
 
 // The sale is due, and these beams neither lock the box nor give it a coin to sort first.
-spec fn CoinBox.settles_on(self, beams: Beams) -> Bool {
+spec fn CoinBox.is_sale_due_despite(self, beams: Beams) -> Bool {
   @is_sale_due()
     and not @exit.sees_pull(beams)
     and not (@phase is :admitting(_, _) and @exit.confirms(beams))
 }
 
 // A charge is open, and the tubes hold exactly what ending it now would have to pay.
-spec fn CoinBox.can_settle(self) -> Bool {
+spec fn CoinBox.holds_change_or_refund(self) -> Bool {
   @charge is some(price) and change.holds_exactly(@tubes, left_to_pay(@books.credit, price))
 }
 
-// It can be settled, and while a coin is due, the credit without that coin can be refunded too.
-spec fn CoinBox.is_assured(self) -> Bool {
-  @can_settle() and (@phase is not :admitting(_, _) or change.holds_exactly(@tubes, @books.credit))
+// The tubes hold the change or the refund. While a coin is due, they can refund the credit without
+// it too, since the price may yet go up.
+spec fn CoinBox.is_safe_if_no_coin_comes(self) -> Bool {
+  @holds_change_or_refund()
+    and (@phase is not :admitting(_, _) or change.holds_exactly(@tubes, @books.credit))
 }
 
 // The charge is covered, but would be called off.
-spec fn CoinBox.lacks_change(self) -> Bool { @is_covered() and not @can_settle() }
+spec fn CoinBox.lacks_change(self) -> Bool { @is_covered() and not @holds_change_or_refund() }
 
-// The price is worse than the charge's own with any coin that's due, or is covered without that
-// coin and worse so.
-spec fn CoinBox.is_worse_at(self, price: Int) -> Bool {
+// The price leaves the visitor worse off once any coin that's due has come. Or the credit covers it
+// already, and it leaves them worse off if that coin never comes.
+spec fn CoinBox.should_refuse_price(self, price: Int) -> Bool {
   was = @charge else return false
   if @phase is :admitting(_, value) {
-    is_worse(with_coin(@tubes, value), @books.credit + value, was, price)
-      or (price <= @books.credit and is_worse(@tubes, @books.credit, was, price))
+    leaves_worse_off(with_coin(@tubes, value), @books.credit + value, was, price)
+      or (price <= @books.credit and leaves_worse_off(@tubes, @books.credit, was, price))
   } else {
-    is_worse(@tubes, @books.credit, was, price)
+    leaves_worse_off(@tubes, @books.credit, was, price)
   }
 }
 
 // The new price can't be settled, and either the old one could, or only the new one ends the
 // charge.
-spec fn is_worse(tubes: [Tube], credit: Int, was: Int, price: Int) -> Bool {
+spec fn leaves_worse_off(tubes: [Tube], credit: Int, was: Int, price: Int) -> Bool {
   not change.holds_exactly(tubes, left_to_pay(credit, price))
     and (change.holds_exactly(tubes, left_to_pay(credit, was)) or price <= credit < was)
 }

@@ -232,13 +232,13 @@ pub fn CoinBox.tick(edit self, reading: Reading) uses Journal, Mechanism {
   prove @answers_each_coin(old self, Journal.record.calls)
   prove @reports_end_once(old self, Journal.record.calls)
   prove @reports_blockage(old self, Journal.record.calls)
-  prove @is_sale_due() == (old self).settles_on(reading.beams)
+  prove @is_sale_due() == (old self).is_sale_due_despite(reading.beams)
   if reading.fallen_from is some(tube) { @watch_tubes(tube) }
   prove is_reported(old @books, @books, Journal.record.calls)
   prove @answers_each_coin(old self, Journal.record.calls)
   prove @reports_end_once(old self, Journal.record.calls)
   prove @reports_blockage(old self, Journal.record.calls)
-  prove @is_sale_due() == (old self).settles_on(reading.beams)
+  prove @is_sale_due() == (old self).is_sale_due_despite(reading.beams)
   @count_down()
 }
 

@@ -51,11 +51,11 @@ spec fn CoinBox.has_grounds_for(self, event: Event, reading: Reading) -> Bool {
   match event {
     :credited(_) | :paid(_) | :owed(_) => true
     :repaid(_) | :price_changed(_, _) | :credit_cancelled(_) => false
-    :sold(price) => @charge == price and @settles_on(reading.beams)
+    :sold(price) => @charge == price and @is_sale_due_despite(reading.beams)
     :called_off(price) =>
-      @charge == price and (@settles_on(reading.beams) or @exit.sees_pull(reading.beams))
+      @charge == price and (@is_sale_due_despite(reading.beams) or @exit.sees_pull(reading.beams))
     :returned(value, reason) => (value is none) == (reason is :unreadable | :unknown | :ambiguous)
-    :unconfirmed(value) => @phase is :admitting(_, due) and due == value
+    :unconfirmed(value) => @phase is :admitting(_, admitted) and admitted == value
     :coils_blocked => @scanner.age + 1 == @settings.blocked_ticks
     :stray_coin => @sees_stray(reading.beams)
     :pulled_back => @exit.sees_pull(reading.beams)

@@ -77,7 +77,7 @@ pub fn CoinBox.refund(edit self) fails Refusal uses Journal, Mechanism {
   claim if fails { identical(self, old self) and Mechanism.push never called }
   claim if succeeds { @has_planned_since(old @books) }
   claim if succeeds { @charge is none and (old self).reports_called_off() }
-  claim if succeeds and (old self).can_settle() { @final_debts() == old @books.debts }
+  claim if succeeds and (old self).holds_change_or_refund() { @final_debts() == old @books.debts }
   claim if succeeds { @has_pushed_once() }
   claim never uses Mechanism.push except [CoinBox.push]
 

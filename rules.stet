@@ -106,7 +106,7 @@ spec fn CoinBox.keeps_suspect_tubes_rule(self, before: CoinBox, reading: Reading
 spec fn CoinBox.keeps_ending_a_charge_rule(self, before: CoinBox, reading: Reading) -> Bool {
   // A covered charge is settled on the tick that the sorter goes back, or that the coin that's due
   // is given up on. Locking calls it off, and nothing else in a tick ends it.
-  ends_on_time = if before.settles_on(reading.beams) {
+  ends_on_time = if before.is_sale_due_despite(reading.beams) {
     @has_settled(before)
   } else if before.exit.sees_pull(reading.beams) {
     @books.sales == before.books.sales and @charge is none and before.reports_called_off()
@@ -139,17 +139,20 @@ spec fn CoinBox.keeps_no_debt_from_a_charge_rule(self, before: CoinBox, reading:
 
   // So taking it leaves the tubes able to end the charge. That lasts, and the sale leaves no debt.
   gain = before.credit_earned(reading.beams)
-  settles = before.settles_on(reading.beams)
+  settles = before.is_sale_due_despite(reading.beams)
   keeps_payout = if gain > 0 {
-    not before.passes(gain) or @can_settle()
-  } else if before.can_settle() and not before.exit.sees_pull(reading.beams) {
-    if settles { @final_debts() == before.books.debts } else { @can_settle() }
+    not before.passes(gain) or @holds_change_or_refund()
+  } else if before.holds_change_or_refund() and not before.exit.sees_pull(reading.beams) {
+    if settles { @final_debts() == before.books.debts } else { @holds_change_or_refund() }
   } else {
     true
   }
 
   // The tick also keeps what `change_price` relies on, and takes no charge's change away.
-  loses_safety = gain == 0 and @charge is not none and before.is_assured() and not @is_assured()
+  loses_safety = gain == 0
+    and @charge is not none
+    and before.is_safe_if_no_coin_comes()
+    and not @is_safe_if_no_coin_comes()
   keeps_change = not settles or @tubes == before.tubes
 
   keeps_test and keeps_payout and not loses_safety and keeps_change
@@ -171,7 +174,7 @@ spec fn CoinBox.keeps_paying_rule(self, before: CoinBox, reading: Reading) -> Bo
   }
 
   // A payout leaves no credit behind.
-  settles = before.settles_on(reading.beams)
+  settles = before.is_sale_due_despite(reading.beams)
   pays_all = if before.phase is :paying(_) or settles {
     @is_paying_all()
   } else {
@@ -198,7 +201,7 @@ spec fn CoinBox.keeps_debts_rule(self, before: CoinBox, reading: Reading) -> Boo
     :paying(_) => @books == before.books
       and @phase == before.phase
       and @phase_ticks_left == before.phase_ticks_left - 1
-    else => before.settles_on(reading.beams) or @books.debts == before.books.debts
+    else => before.is_sale_due_despite(reading.beams) or @books.debts == before.books.debts
   }
 }
 
