@@ -35,7 +35,7 @@ pub fn CoinBox.open_charge(edit self, price: Amount) fails Refusal uses Journal,
 
   @check_ready()
   if @charge is not none { fail :charge_open }
-  if price <= @books.credit { return @sell(price) }
+  if @credit_covers(price) { return @sell(price) }
 
   @charge = price
   @is_coin_for_charge = true  // A coin may be over the coils already.
@@ -91,20 +91,26 @@ pub fn CoinBox.change_price(edit self, price: Amount) fails Refusal uses Journal
   if @is_locked { fail :locked }
   was = @charge else fail :no_charge_open
 
-  // A coin that's due may or may not come. If it doesn't, the refund is as it was before that coin.
   admitted: Value? = if @phase is :admitting(_, value) { value } else { none }
   if @would_leave_worse_off(admitted, was, price) { fail :no_exact_change }
-  if admitted is not none and price <= @books.credit and @would_leave_worse_off(none, was, price) {
+
+  // That coin may never come. A price that's covered without it then needs other change, while any
+  // other leaves the refund as it was before the coin.
+  if admitted is not none and @credit_covers(price) and @would_leave_worse_off(none, was, price) {
     fail :no_exact_change
   }
 
   @books.post(:price_changed(was, price))
-  if @is_busy() or price > @books.credit {
+  if @is_busy() or not @credit_covers(price) {
     @charge = price
-  } else {
-    @charge = none
-    @sell(price)
+    return
   }
+
+  // An idle box never has a covered charge, so this price was allowed only if the tubes hold its
+  // exact change.
+  @charge = none
+  @books.post(:sold(price))
+  @pay_next_coin()
 }
 
 // Whether, with this coin in too, the new price would lose the visitor a sale or a whole refund
@@ -114,20 +120,27 @@ fn CoinBox.would_leave_worse_off(edit self, coin: Value?, was: Amount, price: Am
     == leaves_worse_off((old self).tubes_with(coin), old @books.credit + (coin else 0), was, price)
   claim identical(self, CoinBox { ..old self, planner: @planner })
 
-  credit = @books.credit + (coin else 0)
-  if credit < was {
-    return credit >= price and not @can_pay_with(coin, credit - price)
+  // The old price leaves the charge open. So does a new one that isn't covered, with the same
+  // refund. One that's covered ends the charge, and would call it off unless its change is there.
+  if not @credit_covers(was, coin) {
+    return @credit_covers(price, coin) and not @can_pay_change_or_refund(coin, price)
   }
 
-  payout = if credit >= price { credit - price } else { credit }
-  not @can_pay_with(coin, payout) and @can_pay_with(coin, credit - was)
+  // The old price makes a sale, so the new one needs its change, or else the whole refund. But if
+  // the old price's change has gone, there's no sale left to lose.
+  not @can_pay_change_or_refund(coin, price) and @can_pay_change_or_refund(coin, was)
+}
+
+// Whether the credit is enough for the price, counting any such coin.
+fn CoinBox.credit_covers(self, price: Amount, coin: Value? = none) -> Bool {
+  @books.credit + (coin else 0) >= price
 }
 
 // How much more the open charge needs. It's 0 once the credit covers that, or if none is open.
 pub fn CoinBox.amount_due(self) -> Amount {
   claim result == max(0, (@charge else 0) - @books.credit)
 
-  if @charge is some(price) and price > @books.credit { price - @books.credit } else { 0 }
+  if @charge is some(price) and not @credit_covers(price) { price - @books.credit } else { 0 }
 }
 
 // The denominations that wouldn't come back for want of change, in the currency's order. There are
@@ -143,7 +156,7 @@ pub fn CoinBox.acceptable_coins(edit self) -> List<Value> {
   claim identical(self, CoinBox { ..old self, planner: @planner })
 
   var values = List<Value>()
-  if @charge is some(price) and price > @books.credit and not @are_coils_blocked() {
+  if @charge is some(price) and not @credit_covers(price) and not @are_coils_blocked() {
     for at in 0..@currency.denominations.size {
       invariant identical(self, CoinBox { ..old self, planner: @planner })
       invariant values == (old self).passing(@currency.denominations[..at])
@@ -156,15 +169,16 @@ pub fn CoinBox.acceptable_coins(edit self) -> List<Value> {
   values
 }
 
-// Whether, with this coin in, the tubes could pay the exact change, or short of the price, refund
-// the whole credit.
-fn CoinBox.can_pay_change_or_refund(edit self, value: Value, price: Amount) -> Bool {
-  proved require @charge == price and @books.credit < price
-  claim result == (old self).passes(value)
+// Whether, with any such coin in, the tubes could pay the exact change, or short of the price,
+// refund the whole credit.
+fn CoinBox.can_pay_change_or_refund(edit self, coin: Value?, price: Amount) -> Bool {
+  spec payout = left_to_pay(old @books.credit + (coin else 0), price)
+  claim result == change.holds_exactly((old self).tubes_with(coin), payout)
   claim identical(self, CoinBox { ..old self, planner: @planner })
 
-  surplus = @books.credit - price + value
-  @can_pay_with(value, if surplus >= 0 { surplus } else { @books.credit + value })
+  // The price comes off first, since the credit with a coin that's only being judged may overflow.
+  surplus = @books.credit - price + (coin else 0)
+  @can_pay_with(coin, if surplus >= 0 { surplus } else { @books.credit + (coin else 0) })
 }
 
 // Whether the tubes could pay exactly this, with any such coin where it would be sent.
@@ -200,7 +214,7 @@ fn CoinBox.go_idle_or_settle_charge(edit self) {
 
   @phase = :idle
   price = @charge else return
-  if price > @books.credit { return }
+  if not @credit_covers(price) { return }
 
   @charge = none
   if @can_pay(@books.credit - price) {

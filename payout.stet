@@ -64,7 +64,7 @@ pub fn CoinBox.sell(edit self, price: Amount) fails Refusal uses Journal, Mechan
 
   @check_ready()
   if @charge is not none { fail :charge_open }
-  if price > @books.credit { fail :not_enough_credit }
+  if not @credit_covers(price) { fail :not_enough_credit }
   if not @can_pay(@books.credit - price) { fail :no_exact_change }
 
   @books.post(:sold(price))
