@@ -261,7 +261,7 @@ spec fn CoinBox.has_seen(self, sample: Sample) -> Bool {
 
 spec fn CoinBox.reports_blockage(self, before: CoinBox, reports: [CallOf<Journal.record>]) -> Bool {
   reports.count(call => call.args.event is :coils_blocked)
-    == Int(@scanner.is_stuck() and not before.scanner.is_stuck())
+    == Int(@scanner.is_blocked() and not before.scanner.is_blocked())
 }
 
 // Each coin that was due, or has just left the coils, is now either due or in one of these reports.

@@ -73,7 +73,7 @@ pub type CoinBox {
   stray_ticks_left: u32 = 0,
 }
   claim @planner.is_for(@tubes) and @scanner.threshold == @settings.threshold
-  claim @scanner.stuck_age == @settings.blocked_ticks
+  claim @scanner.blocked_ticks == @settings.blocked_ticks
   claim every method { @settings == old @settings and @currency == old @currency }
 
   // Credit, Paying and Ending a charge: what has to hold in each phase.
@@ -193,7 +193,7 @@ pub fn CoinBox.is_busy(self) -> Bool { @phase is not :idle }
 pub fn CoinBox.are_coils_blocked(self) -> Bool {
   claim result == (@scanner.age >= @settings.blocked_ticks)
 
-  @scanner.is_stuck()
+  @scanner.is_blocked()
 }
 
 // Call this at a steady rate. All of the settings' times are counted in these calls.

@@ -64,7 +64,7 @@ spec fn CoinBox.keeps_blocked_coils_rule(self, before: CoinBox) -> Bool {
   if @scanner.is_busy() {
     @scanner.age == min(before.scanner.age + 1, @settings.blocked_ticks)
   } else {
-    not before.scanner.is_stuck() or Journal.record(:returned(none, :unreadable)) called
+    not before.scanner.is_blocked() or Journal.record(:returned(none, :unreadable)) called
   }
 }
 

@@ -52,27 +52,27 @@ type Pulse {
 pub type Scanner {
   pub readonly threshold: Threshold,
 
-  // Whatever has lain on the coils for this long isn't rolling, and is unreadable.
-  pub readonly stuck_age: Ticks,
+  // Whatever has lain on the coils for this long has blocked them, and is unreadable.
+  pub readonly blocked_ticks: Ticks,
 
-  // For how many ticks in a row something has been over the coils, up to `stuck_age`.
+  // For how many ticks in a row something has been over the coils, up to `blocked_ticks`.
   pub readonly age: u32 = 0,
 
   front: Pulse = Pulse {},
   rear: Pulse = Pulse {},
 }
-  claim @age <= @stuck_age
+  claim @age <= @blocked_ticks
   claim if @age == 0 { @front.stage is :waiting and @rear.stage is :waiting }
-  claim @age == @stuck_age or (@front.is_within(@age) and @rear.is_within(@age))
+  claim @age == @blocked_ticks or (@front.is_within(@age) and @rear.is_within(@age))
 
-pub fn Scanner.new(threshold: Threshold, stuck_age: Ticks = u32.max_value()) -> Scanner {
-  Scanner { threshold, stuck_age }
+pub fn Scanner.new(threshold: Threshold, blocked_ticks: Ticks = u32.max_value()) -> Scanner {
+  Scanner { threshold, blocked_ticks }
 }
 
 // Whether something is over the coils.
 pub fn Scanner.is_busy(self) -> Bool { @age > 0 }
 
-pub fn Scanner.is_stuck(self) -> Bool { @age == @stuck_age }
+pub fn Scanner.is_blocked(self) -> Bool { @age == @blocked_ticks }
 
 // Takes one tick's sample, and returns a trace on the tick that both coils are uncovered again.
 pub fn Scanner.feed(edit self, sample: Sample) -> Trace? {
@@ -80,30 +80,30 @@ pub fn Scanner.feed(edit self, sample: Sample) -> Trace? {
   claim if max(sample.front, sample.rear) >= @threshold { @is_busy() }
   claim if max(sample.front, sample.rear) < @threshold / 2 { not @is_busy() }
   claim (result is not none) == ((old self).is_busy() and not @is_busy())
-  claim @age == if @is_busy() { min(old @age + 1, @stuck_age) } else { 0 }
-  claim if (old self).is_stuck() and not @is_busy() { result == :unreadable }
-  claim @threshold == old @threshold and @stuck_age == old @stuck_age
+  claim @age == if @is_busy() { min(old @age + 1, @blocked_ticks) } else { 0 }
+  claim if (old self).is_blocked() and not @is_busy() { result == :unreadable }
+  claim @threshold == old @threshold and @blocked_ticks == old @blocked_ticks
   claim never allocates
   claim never panics
 
   if @age == 0 and max(sample.front, sample.rear) < @threshold { return none }
 
-  was_stuck = @is_stuck()
-  @front.feed(sample.front, @age, @threshold, was_stuck)
-  @rear.feed(sample.rear, @age, @threshold, was_stuck)
+  was_blocked = @is_blocked()
+  @front.feed(sample.front, @age, @threshold, was_blocked)
+  @rear.feed(sample.rear, @age, @threshold, was_blocked)
   if @front.is_covered() or @rear.is_covered() {
-    if not was_stuck { @age += 1 }
+    if not was_blocked { @age += 1 }
     return none
   }
 
-  trace: Trace = if was_stuck { :unreadable } else { measure(@front, @rear) }
-  self = Scanner.new(@threshold, @stuck_age)
+  trace: Trace = if was_blocked { :unreadable } else { measure(@front, @rear) }
+  self = Scanner.new(@threshold, @blocked_ticks)
   trace
 }
 
 fn Pulse.is_covered(self) -> Bool { @stage is :covered | :covered_again }
 
-fn Pulse.feed(edit self, level: u16, now: u32, threshold: Threshold, is_stuck: Bool) {
+fn Pulse.feed(edit self, level: u16, now: u32, threshold: Threshold, is_blocked: Bool) {
   match @stage {
     :waiting => if level >= threshold {
       self = Pulse { stage: :covered, start: now, peak: level, trough: level, area: level }
@@ -112,7 +112,7 @@ fn Pulse.feed(edit self, level: u16, now: u32, threshold: Threshold, is_stuck: B
       @dip = max(@dip, Int(min(level, @peak)) - @trough)
       @trough = if level > @peak { level } else { min(@trough, level) }
       @peak = max(@peak, level)
-      if not is_stuck { @area += level }
+      if not is_blocked { @area += level }
     } else {
       @stage = :passed
       @end = now
