@@ -106,11 +106,11 @@ pub fn Currency.learn(
 
   denomination = Denomination {
     value,
-    core: window_around(seen.map(coin => coin.core), teaching),
-    surface: window_around(seen.map(coin => coin.surface), teaching),
-    width: window_around(seen.map(coin => coin.width), teaching),
-    fill: window_around(seen.map(coin => coin.fill), teaching),
-    dip: window_around_dips(seen.map(coin => coin.dip), teaching),
+    core: window_around(seen.map(coin => coin.core), :highest_reading, teaching),
+    surface: window_around(seen.map(coin => coin.surface), :highest_reading, teaching),
+    width: window_around(seen.map(coin => coin.width), :highest_reading, teaching),
+    fill: window_around(seen.map(coin => coin.fill), :highest_reading, teaching),
+    dip: window_around(seen.map(coin => coin.dip), :whole_level, teaching),
   }
 
   if @has(value) { fail :already_known }
@@ -124,27 +124,30 @@ pub fn Currency.learn(
   @add(denomination)
 }
 
-fn window_around(readings: [Int], teaching: Teaching) -> Window fails LearnError {
+// What a feature's spread is judged against. A solid coin's dip is all noise, and grows the longer
+// that it's watched. So dips are judged against the coin's whole level, and not against each other.
+type Yardstick = highest_reading | whole_level
+
+// A dip is in thousandths of the coin's whole level.
+const whole_level_dip = 1000
+
+// A dip's window only has to tell a hole from none, so it's wide enough to cost no good coin.
+const dip_allowance = whole_level_dip / 10
+
+fn window_around(readings: [Int], yardstick: Yardstick, teaching: Teaching) -> Window
+    fails LearnError {
   low = readings.min() else fail :too_few_drops
   high = readings.max() else fail :too_few_drops
+  (scale, allowance) = match yardstick {
+    :highest_reading => (high, high / 100 + 1)
+    :whole_level => (whole_level_dip, dip_allowance)
+  }
+
   spread = high - low
-  if spread * 100 > high * teaching.max_spread_percent { fail :drops_disagree }
+  if spread * 100 > scale * teaching.max_spread_percent { fail :drops_disagree }
 
   // Coins in use vary more than a handful of samples do, even if those happen to be all alike.
-  margin = spread / 2 + high / 100 + 1
-  Window { low: low - margin, high: high + margin }
-}
-
-// A solid coin's dip is all noise, and grows the longer that it's watched. So dips are judged
-// against the coin's whole level, which is 1000, and not against each other.
-fn window_around_dips(dips: [Int], teaching: Teaching) -> Window fails LearnError {
-  low = dips.min() else fail :too_few_drops
-  high = dips.max() else fail :too_few_drops
-  spread = high - low
-  if spread * 100 > 1000 * Int(teaching.max_spread_percent) { fail :drops_disagree }
-
-  // The window only has to tell a hole from none, so it's wide enough to cost no good coin.
-  margin = spread / 2 + 100
+  margin = spread / 2 + allowance
   Window { low: low - margin, high: high + margin }
 }
 
