@@ -102,8 +102,8 @@ pub fn CoinBox.cancel_credit(edit self, amount: Amount) fails ServiceError uses 
   @books.post(:credit_cancelled(amount))
 }
 
-// The credit stays as it is. The coin that was pulled out may still be counted in a tube, so count
-// them and call `restock`.
+// The coin that was pulled out may still be counted, and still has its credit. So first check the
+// cashbox against `empty_cashbox`, count and `restock` the tubes, and call `cancel_credit`.
 pub fn CoinBox.unlock(edit self) {
   claim identical(self, CoinBox { ..old self, is_locked: false })
 

@@ -7,7 +7,7 @@ pub port Journal {
   record(event: Event)
 }
 
-// The first five and `credit_cancelled` move money in the books, and the others don't.
+// Only `credited`, `sold`, `paid`, `owed`, `repaid` and `credit_cancelled` move money in the books.
 pub type Event =
   | credited(Value)  // A coin was taken, and added to the credit.
   | sold(Amount)  // A price was taken from the credit.

@@ -1,7 +1,6 @@
 // This file is only here for its proofs. The package's users can't import it.
 
 import ./coinbox { CoinBox, Event, Journal, Mechanism, Reading, Route, Settings }
-import ./trace
 
 type Nothing {}
 
