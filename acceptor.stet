@@ -102,6 +102,7 @@ fn CoinBox.turn_away(edit self, value: Value?, reason: Rejection) {
 
 fn CoinBox.watch_exit(edit self, beams: Beams) {
   spec is_pulled = (old @exit).sees_pull(beams)
+  claim @exit.seen == if beams == :neither { [] } else { old @exit.seen + [beams] }
   claim @is_locked == (old @is_locked or is_pulled)
   claim @reports_admitted_coin(old @phase)
   claim if (old self).sees_stray(beams) {

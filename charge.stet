@@ -101,13 +101,19 @@ pub fn CoinBox.change_price(edit self, price: Amount) fails Refusal uses Journal
   }
 
   @books.post(:price_changed(was, price))
-  if @is_busy() or not @credit_covers(price) {
-    @charge = price
-    return
-  }
+  if @is_busy() or not @credit_covers(price) { @charge = price } else { @sell_at_new_price(price) }
+}
 
-  // An idle box never has a covered charge, so this price was allowed only if the tubes hold its
-  // exact change.
+// This can't be refused. An idle box's old price is never covered, so `change_price` has allowed
+// the new one only if the tubes hold its change.
+fn CoinBox.sell_at_new_price(edit self, price: Amount) {
+  proved require @phase is :idle and @charge is not none and price <= @books.credit
+  proved require change.holds_exactly(@tubes, @books.credit - price)
+  claim Journal.record(:sold(price)) called and @charge is none and @tubes == old @tubes
+  claim @books.sales == old @books.sales + price and @books.credit == old @books.credit - price
+  claim @is_paying_all() and @final_debts() == old @books.debts and @has_pushed_once()
+  claim Journal.record.calls.count(call => call.args.event is :price_changed(_, _)) == 0
+
   @charge = none
   @books.post(:sold(price))
   @pay_next_coin()
@@ -212,9 +218,9 @@ fn CoinBox.go_idle_or_settle_charge(edit self) {
       and Mechanism.push never called
   }
 
+  covered_price = if @amount_due() == 0 { @charge } else { none }
   @phase = :idle
-  price = @charge else return
-  if not @credit_covers(price) { return }
+  price = covered_price else return
 
   @charge = none
   if @can_pay(@books.credit - price) {

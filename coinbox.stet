@@ -86,7 +86,7 @@ pub type CoinBox {
     @books.accepted == old @books.accepted
   }
   claim every method except [tick, watch_tubes, repay] { @books.change == old @books.change }
-  claim every method except [sell, open_charge, change_price] {
+  claim every method except [sell, open_charge, change_price, sell_at_new_price] {
     @books.sales == old @books.sales or ((old self).is_covered() and @charge is none)
   }
   claim every pub method except [tick, sell, open_charge, change_price, refund, repay] {
@@ -269,6 +269,7 @@ fn CoinBox.count_down(edit self) {
   claim @approach_ticks_left == max(0, old @approach_ticks_left - 1)
   claim @stray_ticks_left == max(0, old @stray_ticks_left - 1)
   claim old @phase_ticks_left == 0 or @phase_ticks_left == old @phase_ticks_left - 1
+  claim old @phase_ticks_left == 0 or @is_gate_open == old @is_gate_open
   claim if old @phase is :paying(_) and old @phase_ticks_left == 0 {
     @has_planned_since(old @books)
   } else if (old self).is_sale_due() {
