@@ -232,6 +232,8 @@ fn CoinBox.go_idle_or_settle_charge(edit self) {
   }
 }
 
+// When a charge is sold.
+
 spec fn CoinBox.is_covered(self) -> Bool { @charge is some(price) and price <= @books.credit }
 
 // The charge is covered, and the time is up for the last coin to land, or to pass the exit sensor.
@@ -245,6 +247,8 @@ spec fn CoinBox.is_sale_due_despite(self, beams: Beams) -> Bool {
     and not @exit.sees_pull(beams)
     and not (@phase is :admitting(_, _) and @exit.confirms(beams))
 }
+
+// What the tubes could pay for a charge.
 
 // A charge is open, and the tubes hold exactly what ending it now would have to pay.
 spec fn CoinBox.holds_change_or_refund(self) -> Bool {
@@ -261,26 +265,7 @@ spec fn CoinBox.is_safe_if_no_coin_comes(self) -> Bool {
 // The charge is covered, but would be called off.
 spec fn CoinBox.lacks_change(self) -> Bool { @is_covered() and not @holds_change_or_refund() }
 
-// The price leaves the visitor worse off once any coin that's due has come. Or the credit covers it
-// already, and it leaves them worse off if that coin never comes.
-spec fn CoinBox.should_refuse_price(self, price: Int) -> Bool {
-  was = @charge else return false
-  if @phase is :admitting(_, value) {
-    leaves_worse_off(with_coin(@tubes, value), @books.credit + value, was, price)
-      or (price <= @books.credit and leaves_worse_off(@tubes, @books.credit, was, price))
-  } else {
-    leaves_worse_off(@tubes, @books.credit, was, price)
-  }
-}
-
-// The new price can't be settled, and either the old one could, or only the new one ends the
-// charge.
-spec fn leaves_worse_off(tubes: [Tube], credit: Int, was: Int, price: Int) -> Bool {
-  not change.holds_exactly(tubes, left_to_pay(credit, price))
-    and (change.holds_exactly(tubes, left_to_pay(credit, was)) or price <= credit < was)
-}
-
-// A charge's test: it could be settled if this coin were credited, and in its place.
+// A charge's test: with this coin credited and in its place, the tubes hold the change or refund.
 spec fn CoinBox.passes(self, value: Int) -> Bool {
   @charge is some(price)
     and change.holds_exactly(with_coin(@tubes, value), left_to_pay(@books.credit + value, price))
@@ -303,6 +288,29 @@ spec fn with_coin(tubes: [Tube], value: Int) -> [Tube] {
 spec fn CoinBox.tubes_with(self, coin: Value?) -> [Tube] {
   if coin is some(value) { with_coin(@tubes, value) } else { @tubes }
 }
+
+// Which new prices are refused.
+
+// The price leaves the visitor worse off once any coin that's due has come. Or the credit covers it
+// already, and it leaves them worse off if that coin never comes.
+spec fn CoinBox.should_refuse_price(self, price: Int) -> Bool {
+  was = @charge else return false
+  if @phase is :admitting(_, value) {
+    leaves_worse_off(with_coin(@tubes, value), @books.credit + value, was, price)
+      or (price <= @books.credit and leaves_worse_off(@tubes, @books.credit, was, price))
+  } else {
+    leaves_worse_off(@tubes, @books.credit, was, price)
+  }
+}
+
+// The tubes lack the new price's change or refund. Either they hold the old one's, or only the new
+// one ends the charge.
+spec fn leaves_worse_off(tubes: [Tube], credit: Int, was: Int, price: Int) -> Bool {
+  not change.holds_exactly(tubes, left_to_pay(credit, price))
+    and (change.holds_exactly(tubes, left_to_pay(credit, was)) or price <= credit < was)
+}
+
+// How a charge ends.
 
 // That box's charge is sold if the tubes hold its change, or else called off and being refunded.
 spec fn CoinBox.has_settled(self, before: CoinBox) -> Bool {
