@@ -192,7 +192,7 @@ Even with no such trouble, the tubes may be unable to refund these two kinds of 
 
 ## Attending a box
 ### A coin that's pulled back
-A passage outward locks the box. The coin keeps its credit, even after `unlock`, so the attendant should:
+A passage outward locks the box, and calls off any charge. The coin keeps its credit, even after `unlock`, so the attendant should:
 1. Call `empty_cashbox`, and compare its answer with what's really there. Count the tubes too, and `restock` any that's short.
 2. Call `cancel_credit(amount)` for the credit that has no coin behind it. That fails with `:not_locked`, or else `:busy`, or else `:cashbox_not_empty`, or else `:more_than_credit`.
 3. Call `unlock`.
