@@ -191,6 +191,10 @@ fn CoinBox.tube_for(self, value: Value) -> Size? {
 
 // The sorter rests on the cashbox, to keep stray coins out of the tubes.
 fn CoinBox.send_sorter_back(edit self) {
+  proved require @phase is :sorting
+  claim identical(self, CoinBox { ..old self, route: :cashbox })
+  claim Journal.record never called and Mechanism.push never called
+
   Mechanism.set_sorter(:cashbox)
   @route = :cashbox
 }

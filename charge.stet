@@ -206,7 +206,7 @@ fn CoinBox.can_pay_with(edit self, coin: Value?, amount: Amount) -> Bool {
 // that's now sold, or called off if its change has gone in the meantime.
 fn CoinBox.go_idle_or_settle_charge(edit self) {
   proved require @phase is :sorting | :admitting(_, _) and @route is :cashbox and not @is_gate_open
-  claim @tubes == old @tubes
+  claim @tubes == old @tubes and @route is :cashbox
   claim Journal.record.calls.count(call => is_answer(call.args.event)) == 0
   claim if (old self).is_covered() {
     @has_settled(old self) and @has_pushed_once()
